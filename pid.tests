@@ -1,0 +1,97 @@
+const no_gains = Tuning { proportional: 0, integral: 0, derivative: 0, smoothing_ticks: 1 }
+const coldest = Celsius.units(Int.min_value())
+const hottest = Celsius.units(Int.max_value())
+
+test "the proportional term follows the error" {
+  var pid = Pid(Tuning { ..no_gains, proportional: 10 })
+  expect pid.tick(45, 42.5) == 25
+  expect pid.tick(45, 44.999) == 0.01
+  expect pid.tick(45, 20) == 100
+  expect pid.tick(45, 46) == 0
+}
+
+test "the integral gathers errors that are too small to show in one tick" {
+  var pid = Pid(Tuning { ..no_gains, integral: 0.01 })
+  expect pid.tick(45, 44.999) == 0
+  for _ in 1..10_000 { _ = pid.tick(45, 44.999) }
+  expect pid.output == 0.1
+}
+
+test "the derivative opposes a change in the reading, and ignores one in the target" {
+  var pid = Pid(Tuning { ..no_gains, derivative: 100, smoothing_ticks: 2 })
+  expect pid.tick(30, 30) == 0
+  expect pid.tick(45, 30) == 0
+  expect pid.tick(45, 29.6) == 20
+  expect pid.tick(45, 29.6) == 10
+  expect pid.tick(45, 29.62) == 4
+}
+
+test "hours at the upper limit leave nothing to unwind" {
+  var pid = Pid(Tuning { ..no_gains, proportional: 10, integral: 1, high: 80 })
+  for _ in 0..10_000 { expect pid.tick(45, 20) == 80 }
+  expect pid.tick(45, 44) == 11
+}
+
+test "hours at the lower limit don't drain the integral" {
+  var pid = Pid(Tuning { ..no_gains, proportional: 10, integral: 1, low: 5 })
+  for _ in 0..20 { _ = pid.tick(45, 44) }
+  for _ in 0..10_000 { expect pid.tick(27, 45) == 5 }
+  expect pid.tick(27, 27) == 25
+}
+
+test "the largest gains and the wildest readings only reach the limits" {
+  var pid = Pid(Tuning {
+    proportional: 1_000_000,
+    integral: 1_000_000,
+    derivative: 1_000_000,
+    smoothing_ticks: each(1, 1_000_000),
+    low: 10,
+    high: 90,
+  })
+
+  for _ in 0..3 {
+    expect pid.tick(hottest, coldest) == 90
+    expect pid.tick(coldest, hottest) == 10
+  }
+}
+
+test "a wild reading is forgotten within two minutes" {
+  var pid = Pid()
+  for _ in 0..200 { _ = pid.tick(45, 44) }
+  for _ in 0..200 { _ = pid.tick(45, 45) }
+  settled = pid.output
+
+  _ = pid.tick(45, each(coldest, hottest))
+  for _ in 0..120 { _ = pid.tick(45, 45) }
+  expect pid.output == settled
+}
+
+// The textbook's controller, in floats, with percents and degrees as its units.
+type Textbook { integral: F64, derivative: F64 = 0.0, last_reading: F64? = none }
+
+fn Textbook.tick(edit self, tuning: Tuning, target: F64, reading: F64) -> F64 {
+  (low, high) = (F64(tuning.low), F64(tuning.high))
+  error = target - reading
+  slope = reading - (@last_reading else reading)
+  @last_reading = reading
+  @derivative += (-F64(tuning.derivative) * slope - @derivative) / F64(tuning.smoothing_ticks)
+  @derivative = @derivative.clamp(-100.0, 100.0)
+
+  integral = (@integral + F64(tuning.integral) * error).clamp(low, high)
+  output = (F64(tuning.proportional) * error + integral + @derivative).clamp(low, high)
+  is_pinned = (error > 0.0 and output > high - 0.005) or (error < 0.0 and output < low + 0.005)
+  if not is_pinned { @integral = integral }
+  output
+}
+
+test "it agrees with a floating-point controller to the nearest hundredth" (moves: List<i8>) {
+  tuning = Tuning { proportional: 31.7, integral: 0.4137, derivative: 613, low: 5, high: 95 }
+  var pid = Pid(tuning), textbook = Textbook { integral: 5.0 }, reading: Celsius = 44
+  for move in moves {
+    for _ in 0..10 {
+      reading += Celsius.units(move)
+      exact = textbook.tick(tuning, 45.0, F64(reading))
+      expect (F64(pid.tick(45, reading)) - exact).abs() < 0.00501
+    }
+  }
+}
