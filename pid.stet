@@ -14,6 +14,9 @@ pub data Tuning {
   smoothing_ticks: Int where 1 <= it <= 1_000_000 = 8,  // the derivative filter's time constant
   low: Percent = 0,
   high: Percent = 100,
+
+  // The most that the output moves in a tick, on its way from the operator's to the controller's.
+  handover_step: Percent where it > 0 = 1,
 } where low <= high
 
 // The three terms are in billionths of a percent, which is what a Gain's units times a Celsius's
@@ -23,9 +26,23 @@ const full_power = 10_000 * term_per_output_unit
 
 type Term = Int where -full_power <= it <= full_power
 
+pub type Mode =
+  | automatic
+  | manual       // The output is the operator's.
+  | handed_back  // The next tick repeats the operator's output.
+  | catching_up  // The output is ramping from the operator's to the controller's.
+
+// The operator asked for an output that the tuning's limits rule out.
+pub data OutsideLimits { low: Percent, high: Percent }
+
+OutsideLimits is Shown {
+  fn text(self) -> Text { "the output has to be from {@low}% to {@high}%" }
+}
+
 pub type Pid {
   pub readonly tuning: Tuning,
-  pub readonly output: Percent,  // what the last tick returned
+  pub readonly mode: Mode = :automatic,
+  pub readonly output: Percent,  // the latest, from a tick or from the operator
   integral: Term,
   derivative: Term = 0,
   last_reading: Celsius? = none,
@@ -34,9 +51,36 @@ pub type Pid {
   claim to_term(@tuning.low) <= @integral <= to_term(@tuning.high)
 
 pub fn Pid.new(tuning: Tuning = Tuning {}) -> Pid {
-  claim result.tuning == tuning
+  claim result.tuning == tuning and result.mode == :automatic
 
   Pid { tuning, output: tuning.low, integral: to_term(tuning.low) }
+}
+
+// Holds the output where the operator wants it, until give_back. Call it again for a new setting,
+// and keep calling tick, so that the derivative is up to date when control comes back.
+pub fn Pid.take_over(edit self, output: Percent) fails OutsideLimits {
+  claim succeeds == (@tuning.low <= output <= @tuning.high)
+  claim if succeeds { @mode == :manual and @output == output } else { self == old self }
+  claim @tuning == old @tuning
+
+  if not (@tuning.low <= output <= @tuning.high) {
+    fail OutsideLimits { low: @tuning.low, high: @tuning.high }
+  }
+
+  @mode = :manual
+  @output = output
+
+  // The usual way to avoid a jump is to subtract the other terms from this. But that only works if
+  // the integral may leave its limits, and then one wild reading could wind it up for good.
+  @integral = to_term(output)
+}
+
+// Ends manual control. It does nothing if the operator doesn't have control.
+pub fn Pid.give_back(edit self) {
+  claim self
+    == Pid { ..old self, mode: if old @mode == :manual { :handed_back } else { old @mode } }
+
+  if @mode == :manual { @mode = :handed_back }
 }
 
 // Takes one tick's reading, and returns the share of power that the heater should have.
@@ -48,21 +92,49 @@ pub fn Pid.tick(edit self, target: Celsius, reading: Celsius) -> Percent {
   claim if result == @tuning.high { @integral <= old @integral }
   claim if result == @tuning.low { @integral >= old @integral }
 
+  // Only the operator starts or ends manual control, and coming back from it makes no jump.
+  claim (@mode == :manual) == (old @mode == :manual)
+  claim if old @mode is :manual | :handed_back { result == old @output }
+  claim if old @mode == :handed_back { @mode == :catching_up }
+  claim if old @mode == :catching_up {
+    -@tuning.handover_step <= result - old @output <= @tuning.handover_step
+  }
+
   claim never allocates
   claim cost.steps() <= 100
 
   @track_slope(reading)
 
-  error = i128(target.units) - reading.units
-  integral =
-    limited(@integral + error * @tuning.integral.units, to_term(@tuning.low), to_term(@tuning.high))
+  match @mode {
+    :automatic => _ = @steer(target, reading, @tuning.low, @tuning.high)
+    :manual => {}
+    :handed_back => @mode = :catching_up
+    :catching_up => {
+      low = max(@tuning.low, @output - @tuning.handover_step)
+      high = min(@tuning.high, @output + @tuning.handover_step)
+      wanted = @steer(target, reading, low, high)
+      if @output == wanted { @mode = :automatic }
+    }
+  }
 
-  sum = error * @tuning.proportional.units + integral + @derivative
-  @output = to_percent(limited(sum, to_term(@tuning.low), to_term(@tuning.high)))
-
-  is_winding_up = if error > 0 { @output == @tuning.high } else { @output == @tuning.low }
-  if not is_winding_up { @integral = integral }
   @output
+}
+
+// Moves the output as near as it can get to what the three terms add up to, between low and high.
+// Returns where it would be if only the tuning's limits applied.
+fn Pid.steer(edit self, target: Celsius, reading: Celsius, low: Percent, high: Percent) -> Percent {
+  require @tuning.low <= low <= high <= @tuning.high
+
+  (floor, ceiling) = (to_term(@tuning.low), to_term(@tuning.high))
+  error = i128(target.units) - reading.units
+  integral = limited(@integral + error * @tuning.integral.units, floor, ceiling)
+  sum = error * @tuning.proportional.units + integral + @derivative
+  wanted = to_percent(limited(sum, floor, ceiling))
+  @output = min(max(wanted, low), high)
+
+  is_winding_up = if error > 0 { @output == high } else { @output == low }
+  if not is_winding_up { @integral = integral }
+  wanted
 }
 
 // Updates the derivative term. It follows the reading and not the error, so a new target gives no

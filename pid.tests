@@ -95,3 +95,48 @@ test "it agrees with a floating-point controller to the nearest hundredth" (move
     }
   }
 }
+
+test "the operator's output holds whatever the reading" {
+  var pid = Pid()
+  pid.take_over(37.5)
+  for reading in [coldest, 20, 45, hottest] { expect pid.tick(45, reading) == 37.5 }
+}
+
+test "an output outside the limits is refused, and changes nothing" {
+  var pid = Pid(Tuning { low: 10, high: 80 })
+  expect pid.take_over(each(9.99, 80.01)) fails OutsideLimits { low: 10, high: 80 }
+  expect pid == Pid(Tuning { low: 10, high: 80 })
+  expect "{OutsideLimits { low: 10, high: 80 }}" == "the output has to be from 10.00% to 80.00%"
+}
+
+test "an operator who found the right output leaves the controller with it" {
+  var pid = Pid()
+  pid.take_over(23)
+  pid.give_back()
+  for _ in 0..100 { expect pid.tick(45, 45) == 23 }
+  expect pid.mode == :automatic
+}
+
+test "far from the target, the output ramps from the operator's without winding up" {
+  var pid = Pid()
+  pid.take_over(40)
+  pid.give_back()
+  for percent in 40..=100 { expect pid.tick(45, 20) == Percent(percent) }
+  expect pid.mode == :automatic and pid.integral == to_term(40)
+}
+
+test "a wild reading as control comes back makes no jump, and does no lasting harm" {
+  var pid = Pid()
+  pid.take_over(23)
+  pid.give_back()
+  expect pid.tick(45, each(coldest, hottest)) == 23
+  expect 22 <= pid.tick(45, 45) <= 24
+  for _ in 0..120 { _ = pid.tick(45, 45) }
+  expect pid.output == 23 and pid.mode == :automatic
+}
+
+test "giving back control that nobody took does nothing" {
+  var pid = Pid()
+  pid.give_back()
+  expect pid.tick(45, 20) == 100
+}

@@ -13,3 +13,5 @@ pub type Percent = units.Percent
 pub type Gain = pid.Gain
 pub type Tuning = pid.Tuning
 pub type Pid = pid.Pid
+pub type Mode = pid.Mode
+pub type OutsideLimits = pid.OutsideLimits
