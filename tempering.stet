@@ -5,6 +5,7 @@ pub module
 must not panic
 
 import ./pid
+import ./relay
 import ./units
 
 pub type Celsius = units.Celsius
@@ -15,3 +16,6 @@ pub type Tuning = pid.Tuning
 pub type Pid = pid.Pid
 pub type Mode = pid.Mode
 pub type OutsideLimits = pid.OutsideLimits
+
+pub type CycleTicks = relay.CycleTicks
+pub type Relay = relay.Relay
