@@ -7,9 +7,11 @@ must not panic
 import ./pid
 import ./relay
 import ./units
+import ./vat
 
 pub type Celsius = units.Celsius
 pub type Percent = units.Percent
+pub type Switches = units.Switches
 
 pub type Gain = pid.Gain
 pub type Tuning = pid.Tuning
@@ -19,3 +21,7 @@ pub type OutsideLimits = pid.OutsideLimits
 
 pub type CycleTicks = relay.CycleTicks
 pub type Relay = relay.Relay
+
+pub type VatCelsius = vat.VatCelsius
+pub type VatSetup = vat.VatSetup
+pub type Vat = vat.Vat

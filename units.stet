@@ -6,3 +6,6 @@ pub type Celsius = Decimal(3)
 
 // A share of the heater's full power, in hundredths of a percent.
 pub type Percent = Decimal(2) where 0 <= it <= 100
+
+// Which of the vat's two relays are on.
+pub data Switches { heater: Bool, cooler: Bool }
