@@ -11,5 +11,5 @@
 3. The integral stops growing while the output is at its limit.
 4. When I give control back, the output starts from my last setting and doesn't jump.
 5. Over each cycle, the heater is on for the share that was demanded at its start, to within a tick.
-6. My chocolate is melted, cooled and then held, and one bad reading never skips a stage.
+6. My chocolate is melted, cooled and then held, and no stage ends before it has had its time.
 7. Every tick takes a bounded amount of work, and allocates nothing.

@@ -1,7 +1,8 @@
 // Laws about several calls, each written as a function that makes them. Users can't import these.
 
 import ./relay { Relay, is_within_a_tick }
-import ./units { Percent }
+import ./stages { Progress, Recipe, Stage }
+import ./units { Celsius, Percent }
 
 // Runs one whole cycle, with a new demand on every tick, and counts the ticks that the relay is on.
 pub fn run_relay_cycle(edit relay: Relay, demands: [Percent]) -> Int {
@@ -25,4 +26,56 @@ pub fn run_relay_cycle(edit relay: Relay, demands: [Percent]) -> Int {
   }
 
   on_ticks
+}
+
+// Feeds a new stage its readings until it ends. Returns how many that took, or none if it goes on.
+pub fn run_stage(edit progress: Progress, readings: [Celsius]) -> Int? {
+  proved require progress.is_fresh()
+
+  spec recipe = old progress.recipe
+  spec stage = old progress.stage
+  spec needed = if stage == :holding { recipe.spoil_ticks } else { recipe.dwell_ticks }
+
+  claim (result is none) == (progress.stage == stage)
+
+  // It ends only after a full run of readings that count toward its end.
+  claim if result is some(used) {
+    needed <= used <= readings.size
+      and every i in used - needed..used { counts_toward_end(recipe, stage, readings[i]) }
+  }
+
+  // And it does end, if it's given such a run.
+  claim if readings.size >= needed
+      and readings.all(each => counts_toward_end(recipe, stage, each)) {
+    result == needed
+  }
+
+  first_stage = progress.stage
+  for done, reading in readings {
+    invariant progress.stage == stage and progress.recipe == recipe
+    invariant run_length(progress) <= done and run_length(progress) < needed
+    invariant every i in done - run_length(progress)..done {
+      counts_toward_end(recipe, stage, readings[i])
+    }
+
+    invariant run_length(progress) == done
+      or not counts_toward_end(recipe, stage, readings[done - run_length(progress) - 1])
+
+    progress.tick(reading)
+    if progress.stage != first_stage { return done + 1 }
+  }
+
+  none
+}
+
+spec fn counts_toward_end(recipe: Recipe, stage: Stage, reading: Celsius) -> Bool {
+  match stage {
+    :melting => -recipe.tolerance <= reading - recipe.melt <= recipe.tolerance
+    :cooling => -recipe.tolerance <= reading - recipe.cool <= recipe.tolerance
+    :holding => reading > recipe.spoils_above
+  }
+}
+
+spec fn run_length(progress: Progress) -> Int {
+  if progress.stage == :holding { progress.ticks_too_warm } else { progress.ticks_on_target }
 }

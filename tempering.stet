@@ -6,6 +6,7 @@ must not panic
 
 import ./pid
 import ./relay
+import ./stages
 import ./units
 import ./vat
 
@@ -21,6 +22,11 @@ pub type OutsideLimits = pid.OutsideLimits
 
 pub type CycleTicks = relay.CycleTicks
 pub type Relay = relay.Relay
+
+pub type Stage = stages.Stage
+pub type RecipeCelsius = stages.RecipeCelsius
+pub type Recipe = stages.Recipe
+pub type Progress = stages.Progress
 
 pub type VatCelsius = vat.VatCelsius
 pub type VatSetup = vat.VatSetup
