@@ -8,9 +8,9 @@ pub type Gain = Decimal(6) where 0 <= it <= 1_000_000
 
 // The defaults suit the simulated vat, at one tick a second.
 pub data Tuning {
-  proportional: Gain = 30,  // for each degree of error
-  integral: Gain = 0.1,  // for each degree of error, added on every tick
-  derivative: Gain = 900,  // for each degree that the reading falls in a tick
+  proportional: Gain = 40,  // for each degree of error
+  integral: Gain = 0.12,  // for each degree of error, added on every tick
+  derivative: Gain = 2200,  // for each degree that the reading falls in a tick
   smoothing_ticks: Int where 1 <= it <= 1_000_000 = 8,  // the derivative filter's time constant
   low: Percent = 0,
   high: Percent = 100,
@@ -81,6 +81,14 @@ pub fn Pid.give_back(edit self) {
     == Pid { ..old self, mode: if old @mode == :manual { :handed_back } else { old @mode } }
 
   if @mode == :manual { @mode = :handed_back }
+}
+
+// Forgets the load that the integral has learned, for when that load has gone. Under manual control
+// the integral is the operator's setting, so it's kept.
+pub fn Pid.clear_integral(edit self) {
+  claim self == Pid { ..old self, integral: @integral } and @integral <= old @integral
+
+  if @mode is :automatic | :catching_up { @integral = to_term(@tuning.low) }
 }
 
 // Takes one tick's reading, and returns the share of power that the heater should have.

@@ -140,3 +140,14 @@ test "giving back control that nobody took does nothing" {
   pid.give_back()
   expect pid.tick(45, 20) == 100
 }
+
+test "clearing the integral forgets the load, but not the operator's setting" {
+  var pid = Pid()
+  pid.take_over(23)
+  pid.clear_integral()
+  pid.give_back()
+  pid.clear_integral()
+  for _ in 0..5 { expect pid.tick(45, 45) == 23 }
+  pid.clear_integral()
+  expect pid.tick(45, 45) == 0
+}

@@ -4,6 +4,7 @@ pub module
 
 must not panic
 
+import ./controller
 import ./pid
 import ./relay
 import ./stages
@@ -13,6 +14,8 @@ import ./vat
 pub type Celsius = units.Celsius
 pub type Percent = units.Percent
 pub type Switches = units.Switches
+
+pub type Controller = controller.Controller
 
 pub type Gain = pid.Gain
 pub type Tuning = pid.Tuning

@@ -1,0 +1,53 @@
+// Joins the stages, the PID controller and the heater's relay: a reading goes in, and the settings
+// of both relays come out.
+
+import cost
+import ./pid { OutsideLimits, Pid, Tuning }
+import ./relay { CycleTicks, Relay }
+import ./stages { Progress, Recipe }
+import ./units { Celsius, Percent, Switches }
+
+pub type Controller {
+  pub readonly progress: Progress,
+  pub readonly pid: Pid,
+  pub readonly heater: Relay,
+}
+
+pub fn Controller.new(
+  recipe: Recipe = Recipe {},
+  tuning: Tuning = Tuning {},
+  cycle_ticks: CycleTicks = 10,
+) -> Controller {
+  claim result.progress == Progress(recipe)
+  claim result.pid == Pid(tuning) and result.heater == Relay(cycle_ticks)
+
+  Controller { progress: Progress(recipe), pid: Pid(tuning), heater: Relay(cycle_ticks) }
+}
+
+// Call this once a tick, even under manual control, and set the relays as it says.
+pub fn Controller.tick(edit self, reading: Celsius) -> Switches {
+  claim @pid.tuning == old @pid.tuning
+  claim @heater.follows(old @heater, @pid.output, result.heater)
+  claim result.cooler == (@progress.stage == :cooling)
+  claim never allocates
+  claim cost.steps() <= 150
+
+  was_cooling = @progress.stage == :cooling
+  @progress.tick(reading)
+  is_cooling = @progress.stage == :cooling
+
+  // The heat that balanced the cooler would overshoot the holding temperature by over a degree.
+  if was_cooling and not is_cooling { @pid.clear_integral() }
+  demand = @pid.tick(@progress.target(), reading)
+
+  // The cooler runs for the whole stage, and the heater trims against it. Switching it by the
+  // reading would set two loops against each other, both with a late thermometer.
+  Switches { heater: @heater.tick(demand), cooler: is_cooling }
+}
+
+// Gives the operator the heater, from its next cycle. The stages and the cooler carry on.
+pub fn Controller.take_over(edit self, output: Percent) fails OutsideLimits {
+  @pid.take_over(output)
+}
+
+pub fn Controller.give_back(edit self) { @pid.give_back() }

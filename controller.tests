@@ -1,0 +1,99 @@
+import ./stages { Stage }
+import ./vat { Vat, VatSetup }
+
+type Kitchen { controller: Controller, vat: Vat }
+
+fn Kitchen.new(setup: VatSetup = VatSetup {}, recipe: Recipe = Recipe {}) -> Kitchen {
+  Kitchen { controller: Controller(recipe), vat: Vat(setup) }
+}
+
+fn Kitchen.tick(edit self) { @vat.tick(@controller.tick(@vat.reading())) }
+
+fn Kitchen.run(edit self, ticks: Int) {
+  for _ in 0..ticks { @tick() }
+}
+
+fn Kitchen.stage(self) -> Stage { @controller.progress.stage }
+
+fn Kitchen.is_near(self, target: Celsius, margin: Celsius) -> Bool {
+  target - margin <= @vat.chocolate() <= target + margin
+}
+
+// Runs a batch, and judges it by the chocolate's true temperature and not by the thermometer.
+fn Kitchen.expect_good_batch(edit self, ticks: Int) {
+  recipe = @controller.progress.recipe
+  var stages: List<Stage> = [:melting]
+  for _ in 0..ticks {
+    before = @stage()
+    @tick()
+    if @stage() != before {
+      expect @is_near(recipe.target(before), 0.5)
+      stages.push(@stage())
+    }
+
+    // It never overshoots a stage's target by more than a degree.
+    match @stage() {
+      :melting => expect @vat.chocolate() <= recipe.melt + 1
+      :cooling => expect @vat.chocolate() >= recipe.cool - 1
+      :holding => expect @vat.chocolate() <= recipe.hold + 1
+    }
+  }
+
+  expect stages == [:melting, :cooling, :holding]
+  expect @controller.progress.is_ready() and @is_near(recipe.hold, 0.1)
+}
+
+test "dark, milk and white chocolate are each tempered within an hour" {
+  recipe = each(
+    Recipe {},
+    Recipe { melt: 45, cool: 26, hold: 29.5, spoils_above: 32 },
+    Recipe { melt: 40, cool: 25, hold: 28.5, spoils_above: 31 },
+  )
+
+  var kitchen = Kitchen(recipe: recipe)
+  kitchen.expect_good_batch(3600)
+}
+
+test "the same gains cope with other rooms, heaters and thermometers" {
+  var kitchen = Kitchen(VatSetup {
+    room: each(15, 26),
+    heater_rise: each(0.16, 0.25),
+    probe_lag_ticks: each(1, 30),
+    delay_ticks: each(0, 20),
+  })
+
+  kitchen.expect_good_batch(4500)
+}
+
+test "a wild reading at any point doesn't spoil the batch" {
+  var kitchen = Kitchen()
+  glitch_at = each(0..36) * 100
+  wild = Celsius.units(each(Int.min_value(), Int.max_value()))
+  for tick in 0..4500 {
+    reading = if tick == glitch_at { wild } else { kitchen.vat.reading() }
+    kitchen.vat.tick(kitchen.controller.tick(reading))
+    if kitchen.stage() == :holding { expect kitchen.vat.chocolate() < 32.5 }
+  }
+
+  expect kitchen.controller.progress.is_ready() and kitchen.is_near(31.5, 0.1)
+}
+
+test "the operator's setting reaches the heater at its next cycle" {
+  var controller = Controller(cycle_ticks: 4), drawing = ""
+  for tick in 0..12 {
+    if tick == 2 { controller.take_over(25) }
+    drawing.add(if controller.tick(20).heater { "#" } else { "." })
+  }
+
+  expect drawing == "#####...#..."
+}
+
+test "a batch that the operator interrupts still finishes" {
+  var kitchen = Kitchen()
+  kitchen.run(each(300, 1300, 2400))
+  kitchen.controller.take_over(each(0, 50, 100))
+  kitchen.run(120)
+  kitchen.controller.give_back()
+  kitchen.run(5000)
+  expect kitchen.controller.progress.is_ready() and kitchen.is_near(31.5, 0.1)
+}
