@@ -97,3 +97,13 @@ test "a batch that the operator interrupts still finishes" {
   kitchen.run(5000)
   expect kitchen.controller.progress.is_ready() and kitchen.is_near(31.5, 0.1)
 }
+
+test "chocolate that the operator overheats is tempered again" {
+  var kitchen = Kitchen()
+  kitchen.run(3600)
+  kitchen.controller.take_over(100)
+  kitchen.run(180)
+  expect kitchen.stage() == :melting
+  kitchen.controller.give_back()
+  kitchen.expect_good_batch(3600)
+}

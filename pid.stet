@@ -26,6 +26,9 @@ const full_power = 10_000 * term_per_output_unit
 
 type Term = Int where -full_power <= it <= full_power
 
+// The target less the reading, in thousandths of a degree.
+type Error = i128 where -(1 << 64) < it < 1 << 64
+
 pub type Mode =
   | automatic
   | manual       // The output is the operator's.
@@ -69,10 +72,6 @@ pub fn Pid.take_over(edit self, output: Percent) fails OutsideLimits {
 
   @mode = :manual
   @output = output
-
-  // The usual way to avoid a jump is to subtract the other terms from this. But that only works if
-  // the integral may leave its limits, and then one wild reading could wind it up for good.
-  @integral = to_term(output)
 }
 
 // Ends manual control. It does nothing if the operator doesn't have control.
@@ -83,12 +82,11 @@ pub fn Pid.give_back(edit self) {
   if @mode == :manual { @mode = :handed_back }
 }
 
-// Forgets the load that the integral has learned, for when that load has gone. Under manual control
-// the integral is the operator's setting, so it's kept.
+// Forgets the load that the integral has learned, for when that load has gone.
 pub fn Pid.clear_integral(edit self) {
-  claim self == Pid { ..old self, integral: @integral } and @integral <= old @integral
+  claim self == Pid { ..old self, integral: to_term(@tuning.low) }
 
-  if @mode is :automatic | :catching_up { @integral = to_term(@tuning.low) }
+  @integral = to_term(@tuning.low)
 }
 
 // Takes one tick's reading, and returns the share of power that the heater should have.
@@ -112,15 +110,19 @@ pub fn Pid.tick(edit self, target: Celsius, reading: Celsius) -> Percent {
   claim cost.steps() <= 100
 
   @track_slope(reading)
+  error = i128(target.units) - reading.units
 
   match @mode {
-    :automatic => _ = @steer(target, reading, @tuning.low, @tuning.high)
+    :automatic => _ = @steer(error, @tuning.low, @tuning.high)
     :manual => {}
-    :handed_back => @mode = :catching_up
+    :handed_back => {
+      @adopt_output(error)
+      @mode = :catching_up
+    }
     :catching_up => {
       low = max(@tuning.low, @output - @tuning.handover_step)
       high = min(@tuning.high, @output + @tuning.handover_step)
-      wanted = @steer(target, reading, low, high)
+      wanted = @steer(error, low, high)
       if @output == wanted { @mode = :automatic }
     }
   }
@@ -128,13 +130,23 @@ pub fn Pid.tick(edit self, target: Celsius, reading: Celsius) -> Percent {
   @output
 }
 
+// Sets the integral so that the three terms add up to the operator's output. It stays between its
+// old value and that output, or a large error or a wild reading would wind it up, and the ramp
+// covers what's left. An output that's at a limit says nothing about the load, so it's ignored.
+fn Pid.adopt_output(edit self, error: Error) {
+  if @output == @tuning.low or @output == @tuning.high { return }
+
+  output = to_term(@output)
+  balance = output - error * @tuning.proportional.units - @derivative
+  @integral = limited(balance, min(@integral, output), max(@integral, output))
+}
+
 // Moves the output as near as it can get to what the three terms add up to, between low and high.
 // Returns where it would be if only the tuning's limits applied.
-fn Pid.steer(edit self, target: Celsius, reading: Celsius, low: Percent, high: Percent) -> Percent {
+fn Pid.steer(edit self, error: Error, low: Percent, high: Percent) -> Percent {
   require @tuning.low <= low <= high <= @tuning.high
 
   (floor, ceiling) = (to_term(@tuning.low), to_term(@tuning.high))
-  error = i128(target.units) - reading.units
   integral = limited(@integral + error * @tuning.integral.units, floor, ceiling)
   sum = error * @tuning.proportional.units + integral + @derivative
   wanted = to_percent(limited(sum, floor, ceiling))

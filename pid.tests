@@ -122,17 +122,44 @@ test "far from the target, the output ramps from the operator's without winding 
   pid.take_over(40)
   pid.give_back()
   for percent in 40..=100 { expect pid.tick(45, 20) == Percent(percent) }
-  expect pid.mode == :automatic and pid.integral == to_term(40)
+  expect pid.mode == :automatic and pid.integral == 0
+}
+
+test "near the target, the integral makes up the operator's output, and no ramp is needed" {
+  var pid = Pid(Tuning { ..no_gains, proportional: 10 })
+  pid.take_over(40)
+  pid.give_back()
+  for _ in 0..100 { expect pid.tick(45, 44) == 40 }
+  expect pid.tick(45, 45) == 30
+}
+
+// A controller whose integral has learned this load.
+fn settled_at(load: Percent) -> Pid {
+  var pid = Pid()
+  pid.take_over(load)
+  pid.give_back()
+  for _ in 0..2 { _ = pid.tick(45, 45) }
+  pid
 }
 
 test "a wild reading as control comes back makes no jump, and does no lasting harm" {
-  var pid = Pid()
-  pid.take_over(23)
+  wild = each(coldest, hottest)
+  var pid = settled_at(23)
+  pid.take_over(30)
   pid.give_back()
-  expect pid.tick(45, each(coldest, hottest)) == 23
-  expect 22 <= pid.tick(45, 45) <= 24
+  expect pid.tick(45, wild) == 30
+  expect 29 <= pid.tick(45, 45) <= 31
   for _ in 0..120 { _ = pid.tick(45, 45) }
-  expect pid.output == 23 and pid.mode == :automatic
+  expect pid.mode == :automatic
+  expect pid.output == if wild == coldest { 23 } else { 30 }
+}
+
+test "handing back at full power or none keeps the load that was learned" {
+  var pid = settled_at(23)
+  pid.take_over(each(0, 100))
+  pid.give_back()
+  for _ in 0..100 { _ = pid.tick(45, 45) }
+  expect pid.output == 23
 }
 
 test "giving back control that nobody took does nothing" {
@@ -141,13 +168,9 @@ test "giving back control that nobody took does nothing" {
   expect pid.tick(45, 20) == 100
 }
 
-test "clearing the integral forgets the load, but not the operator's setting" {
-  var pid = Pid()
-  pid.take_over(23)
-  pid.clear_integral()
-  pid.give_back()
-  pid.clear_integral()
-  for _ in 0..5 { expect pid.tick(45, 45) == 23 }
+test "clearing the integral forgets the load" {
+  var pid = settled_at(23)
+  expect pid.tick(45, 45) == 23
   pid.clear_integral()
   expect pid.tick(45, 45) == 0
 }
