@@ -1,8 +1,10 @@
 // Laws about several calls, each written as a function that makes them. Users can't import these.
 
+import ./controller { Controller }
+import ./pid { OutsideLimits }
 import ./relay { Relay, is_within_a_tick }
 import ./stages { Progress, Recipe, Stage }
-import ./units { Celsius, Percent }
+import ./units { Celsius, Percent, Switches }
 
 // Runs one whole cycle, with a new demand on every tick, and counts the ticks that the relay is on.
 pub fn run_relay_cycle(edit relay: Relay, demands: [Percent]) -> Int {
@@ -26,6 +28,71 @@ pub fn run_relay_cycle(edit relay: Relay, demands: [Percent]) -> Int {
   }
 
   on_ticks
+}
+
+// What may happen in a tick: perhaps the operator does something, and then a reading arrives.
+pub data Event { operator: Action, reading: Celsius }
+pub type Action = nothing | take_over(Percent) | give_back
+
+// Runs one whole cycle. Returns the demand at its start, and the ticks that the heater was on.
+pub fn run_cycle(edit controller: Controller, events: [Event]) -> (Percent, Int) {
+  require controller.heater.ticks_left == 0 and events.size == controller.heater.cycle_ticks
+  claim is_within_a_tick(result.1, events.size, result.0)
+
+  // The next cycle is ready to start, so the law holds of that one too.
+  claim controller.heater.ticks_left == 0 and controller.heater.cycle_ticks == events.size
+
+  var on_ticks = if apply(edit controller, events[0]).heater { 1 } else { 0 }
+  demand = controller.pid.output
+  for at in 1..events.size {
+    invariant controller.heater.cycle_ticks == events.size
+    invariant controller.heater.ticks_left == events.size - at
+    invariant is_within_a_tick(on_ticks + controller.heater.on_ticks_left, events.size, demand)
+
+    if apply(edit controller, events[at]).heater { on_ticks += 1 }
+  }
+
+  (demand, on_ticks)
+}
+
+fn apply(edit controller: Controller, event: Event) -> Switches {
+  match event.operator {
+    :nothing => {}
+    :take_over(output) => controller.take_over(output) catch OutsideLimits(_) {}
+    :give_back => controller.give_back()
+  }
+
+  controller.tick(event.reading)
+}
+
+// The operator holds an output through any readings, and gives control back. Returns the outputs of
+// the next two ticks.
+pub fn hand_back(
+  edit controller: Controller,
+  output: Percent,
+  by_hand: [Celsius],
+  after: (Celsius, Celsius),
+) -> (Percent, Percent) {
+  spec tuning = old controller.pid.tuning
+
+  claim succeeds == (tuning.low <= output <= tuning.high)
+  claim if succeeds {
+    result.0 == output and -tuning.handover_step <= result.1 - output <= tuning.handover_step
+  }
+
+  controller.take_over(output)
+  for reading in by_hand {
+    invariant controller.pid.mode == :manual and controller.pid.output == output
+    invariant controller.pid.tuning == tuning
+
+    _ = controller.tick(reading)
+  }
+
+  controller.give_back()
+  _ = controller.tick(after.0)
+  first = controller.pid.output
+  _ = controller.tick(after.1)
+  (first, controller.pid.output)
 }
 
 // Feeds a new stage its readings until it ends. Returns how many that took, or none if it goes on.
