@@ -13,3 +13,15 @@
 5. Over each cycle, the heater is on for the share that was demanded at its start, to within a tick.
 6. My chocolate is melted, cooled and then held, and no stage ends before it has had its time.
 7. Every tick takes a bounded amount of work, and allocates nothing.
+
+## Other rules
+- The stages and the cooler go by the readings, even while the operator has the heater.
+- The output starts at its lower limit, and the integral goes back there when the cooler shuts off.
+- The derivative follows the reading and not the error, is smoothed, and is at most 100% either way.
+- When control comes back, the integral moves toward the operator's output only as far as the three
+  terms need to add up to it. If that output is at a limit, the integral stays as it was.
+- The ramp after manual control ends on the first tick that it meets the controller's own output.
+- A cycle's on-time comes in one piece at its start. What rounding leaves over goes to later cycles.
+- One reading that's off target restarts a stage's dwell, and the wait for the chocolate to be ready.
+- The simulated thermometer reports hundredths of a degree, up to 63 ticks late. The simulated jacket
+  stops warming at 100 °C.
