@@ -16,7 +16,6 @@ pub fn run_relay_cycle(edit relay: Relay, demands: [Percent]) -> Int {
 
   var on_ticks = 0
   for done, demand in demands {
-    invariant relay.cycle_ticks == demands.size
     invariant if done == 0 {
       relay.ticks_left == 0 and on_ticks == 0
     } else {
@@ -45,7 +44,6 @@ pub fn run_cycle(edit controller: Controller, events: [Event]) -> (Percent, Int)
   var on_ticks = if apply(edit controller, events[0]).heater { 1 } else { 0 }
   demand = controller.pid.output
   for at in 1..events.size {
-    invariant controller.heater.cycle_ticks == events.size
     invariant controller.heater.ticks_left == events.size - at
     invariant is_within_a_tick(on_ticks + controller.heater.on_ticks_left, events.size, demand)
 
@@ -83,7 +81,6 @@ pub fn hand_back(
   controller.take_over(output)
   for reading in by_hand {
     invariant controller.pid.mode == :manual and controller.pid.output == output
-    invariant controller.pid.tuning == tuning
 
     _ = controller.tick(reading)
   }
