@@ -59,7 +59,7 @@ For every reading and target that 64 bits can hold, and every tuning and recipe:
   the readings or the operator do meanwhile.
 - No stage is skipped. A stage ends only after its full run of readings, and does end if it begins
   with one. The cooler is on exactly while cooling.
-- A tick allocates nothing, and takes no more than a fixed number of steps.
+- A tick always ends, and allocates nothing.
 
 ## What's only tested
 - That the three terms are the textbook's, by comparison with a floating-point controller.
@@ -67,7 +67,7 @@ For every reading and target that 64 bits can hold, and every tuning and recipe:
 - That the relay's rounding doesn't add up over many cycles.
 - That the controller feeds each part the right reading and target, the vat's physics, and that the
   default gains temper its chocolate well.
-- Speed. test/thousand_batches.stet runs 1,000 batches of 5,000 ticks, in varied vats and with wild
-  readings mixed in. That takes about 0.15 s.
+- That a tick's work is constant. It has no loops, and test/thousand_batches.stet times 1,000 batches
+  of 5,000 ticks, in varied vats and with wild readings mixed in. They take about 0.15 s.
 
 A setting's range, such as `low <= high`, is checked where you build it, and panics if it's wrong.

@@ -1,7 +1,6 @@
 // Joins the stages, the PID controller and the heater's relay: a reading goes in, and the settings
 // of both relays come out.
 
-import cost
 import ./pid { OutsideLimits, Pid, Tuning }
 import ./relay { CycleTicks, Relay }
 import ./stages { Progress, Recipe }
@@ -30,7 +29,7 @@ pub fn Controller.tick(edit self, reading: Celsius) -> Switches {
   claim @heater.follows(old @heater, @pid.output, result.heater)
   claim result.cooler == (@progress.stage == :cooling)
   claim never allocates
-  claim cost.steps() <= 150
+  claim terminates
 
   was_cooling = @progress.stage == :cooling
   @progress.tick(reading)

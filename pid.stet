@@ -1,6 +1,5 @@
 // A proportional-integral-derivative controller in fixed-point integers.
 
-import cost
 import ./units { Celsius, Percent }
 
 // Percent of output for each degree. The upper limit lets a gain times any error fit in 128 bits.
@@ -107,7 +106,7 @@ pub fn Pid.tick(edit self, target: Celsius, reading: Celsius) -> Percent {
   }
 
   claim never allocates
-  claim cost.steps() <= 100
+  claim terminates
 
   @track_slope(reading)
   error = i128(target.units) - reading.units

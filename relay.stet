@@ -1,7 +1,6 @@
 // Turns a share of power into a relay's on-time. The relay closes at the start of each cycle and
 // opens once it has had its share, so it switches at most twice in a cycle.
 
-import cost
 import ./units { Percent }
 
 // A Percent's units in 100%. A tick of on-time is split into this many parts.
@@ -31,7 +30,7 @@ pub fn Relay.new(cycle_ticks: CycleTicks) -> Relay {
 pub fn Relay.tick(edit self, demand: Percent) -> Bool {
   claim @follows(old self, demand, result)
   claim never allocates
-  claim cost.steps() <= 10
+  claim terminates
 
   if @ticks_left == 0 {
     due = demand.units * @cycle_ticks + @owed

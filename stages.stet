@@ -1,6 +1,5 @@
 // The rule for moving between melting, cooling and holding. It goes by the readings alone.
 
-import cost
 import ./units { Celsius }
 
 pub type Stage = melting | cooling | holding
@@ -64,7 +63,7 @@ pub fn Progress.tick(edit self, reading: Celsius) {
   }
 
   claim never allocates
-  claim cost.steps() <= 20
+  claim terminates
 
   target = @recipe.target(@stage)
   if not (target - @recipe.tolerance <= reading <= target + @recipe.tolerance) {

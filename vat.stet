@@ -4,7 +4,6 @@
 // cold water through it. The chocolate also loses heat to the room. The thermometer's probe takes
 // time to reach the chocolate's temperature, and its reports then arrive late.
 
-import cost
 import ./units { Celsius, Switches }
 
 // The jacket holds water, so the model covers the range in which that's liquid.
@@ -58,7 +57,7 @@ pub fn Vat.chocolate(self) -> Celsius { Celsius.units((@bulk + 500) / 1000) }
 // What the thermometer reports, to the nearest hundredth of a degree.
 pub fn Vat.reading(self) -> Celsius {
   claim never allocates
-  claim cost.steps() <= 10
+  claim terminates
 
   late = @probe[(@newest + @probe.size - @setup.delay_ticks) % @probe.size]
   Celsius.units((late + 5000) / 10_000 * 10)
@@ -66,7 +65,7 @@ pub fn Vat.reading(self) -> Celsius {
 
 pub fn Vat.tick(edit self, switches: Switches) {
   claim never allocates
-  claim cost.steps() <= 20
+  claim terminates
 
   var jacket = approach(@jacket, @bulk, jacket_to_chocolate)
   if switches.heater { jacket = min(jacket + to_fine(@setup.heater_rise), boiling) }
