@@ -1,5 +1,7 @@
 // Laws about several calls, each written as a function that makes them. Users can't import these.
 
+must not panic
+
 import ./controller { Controller }
 import ./pid { OutsideLimits }
 import ./relay { Relay, is_within_a_tick }
@@ -37,6 +39,11 @@ pub type Action = nothing | take_over(Percent) | give_back
 pub fn run_cycle(edit controller: Controller, events: [Event]) -> (Percent, Int) {
   require controller.heater.ticks_left == 0 and events.size == controller.heater.cycle_ticks
   claim is_within_a_tick(result.1, events.size, result.0)
+
+  // The demand is the real one: if the operator sets it as the cycle starts, it's theirs.
+  claim if events[0].operator is :take_over(output) {
+    if controller.pid.tuning.low <= output <= controller.pid.tuning.high { result.0 == output }
+  }
 
   // The next cycle is ready to start, so the law holds of that one too.
   claim controller.heater.ticks_left == 0 and controller.heater.cycle_ticks == events.size
