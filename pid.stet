@@ -62,8 +62,7 @@ pub fn Pid.new(tuning: Tuning = Tuning {}) -> Pid {
 // and keep calling tick, so that the derivative is up to date when control comes back.
 pub fn Pid.take_over(edit self, output: Percent) fails OutsideLimits {
   claim succeeds == (@tuning.low <= output <= @tuning.high)
-  claim if succeeds { @mode == :manual and @output == output } else { self == old self }
-  claim @tuning == old @tuning
+  claim if succeeds { @is_taken_over(old self, output) } else { self == old self }
 
   if not (@tuning.low <= output <= @tuning.high) {
     fail OutsideLimits { low: @tuning.low, high: @tuning.high }
@@ -92,6 +91,7 @@ pub fn Pid.clear_integral(edit self) {
 pub fn Pid.tick(edit self, target: Celsius, reading: Celsius) -> Percent {
   claim @tuning.low <= result <= @tuning.high
   claim @output == result and @tuning == old @tuning
+  claim @follows(old self, target, reading)
 
   // The integral doesn't wind up against either limit.
   claim if result == @tuning.high { @integral <= old @integral }
@@ -175,7 +175,11 @@ fn limited(value: i128, low: Int, high: Int) -> Int {
   if value < low { low } else if value > high { high } else { Int(value) }
 }
 
-fn to_term(share: Percent) -> Term { share.units * term_per_output_unit }
+fn to_term(share: Percent) -> Term {
+  claim result == billionths(share)
+
+  share.units * term_per_output_unit
+}
 
 // Rounds to the nearest hundredth of a percent.
 fn to_percent(term: Term) -> Percent {
@@ -183,3 +187,51 @@ fn to_percent(term: Term) -> Percent {
 
   Percent.units((term + term_per_output_unit / 2) / term_per_output_unit)
 }
+
+// The rest of this file says what the calls above have to do, in exact arithmetic. It shares no
+// helper or constant with them, so that one slip can't change both.
+
+// Whether this is `before`, with the operator holding that output and nothing else changed.
+pub spec fn Pid.is_taken_over(self, before: Pid, output: Percent) -> Bool {
+  self == Pid { ..before, mode: :manual, output }
+}
+
+// Whether this controller is one tick on from `before`.
+pub spec fn Pid.follows(self, before: Pid, target: Celsius, reading: Celsius) -> Bool {
+  error = target.units - reading.units
+
+  // The derivative is kept up in every mode, so it's right when control comes back.
+  @tuning == before.tuning
+    and @last_reading == reading
+    and @derivative == before.derivative_after(reading)
+    and match before.mode {
+      :manual => @integral == before.integral
+      :handed_back => @integral == before.adopted_integral(error, @derivative)
+      :automatic | :catching_up => true
+    }
+}
+
+// The derivative term, smoothed and kept within 100%. The target plays no part in it.
+spec fn Pid.derivative_after(self, reading: Celsius) -> Int {
+  fall = if @last_reading is some(last) { last.units - reading.units } else { 0 }
+  ticks = @tuning.smoothing_ticks
+  smoothed = (@derivative * (ticks - 1) + fall * @tuning.derivative.units) / ticks
+  nearest_between(smoothed, -billionths(100), billionths(100))
+}
+
+// The integral as control comes back. It moves toward the operator's output, and stops early if the
+// three terms add up to that. An output that's at a limit leaves it alone.
+spec fn Pid.adopted_integral(self, error: Int, derivative: Int) -> Int {
+  if not (@tuning.low < @output < @tuning.high) { return @integral }
+
+  output = billionths(@output)
+  shortfall = output - (error * @tuning.proportional.units + @integral + derivative)
+  @integral + nearest_between(shortfall, 0, output - @integral)
+}
+
+// The ends may come in either order.
+spec fn nearest_between(value: Int, one_end: Int, other_end: Int) -> Int {
+  min(max(value, min(one_end, other_end)), max(one_end, other_end))
+}
+
+spec fn billionths(share: Percent) -> Int { share.units * 10_000_000 }

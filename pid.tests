@@ -133,6 +133,23 @@ test "near the target, the integral makes up the operator's output, and no ramp 
   expect pid.tick(45, 45) == 30
 }
 
+test "the derivative keeps up under manual control, and counts as control comes back" {
+  var pid = Pid(Tuning { ..no_gains, derivative: 100, smoothing_ticks: 2 })
+  _ = pid.tick(45, 44)
+  pid.take_over(40)
+
+  // The reading falls 0.16 a tick, so the derivative goes 8%, 12%, and 14% at the hand-back.
+  expect pid.tick(45, 43.84) == 40
+  expect pid.tick(45, 43.68) == 40
+  pid.give_back()
+  expect pid.tick(45, 43.52) == 40
+
+  // That left 26% for the integral, which is all that remains once the reading is steady.
+  expect pid.tick(45, 43.37) == 40.5
+  for _ in 0..30 { _ = pid.tick(45, 43.37) }
+  expect pid.output == 26
+}
+
 // A controller whose integral has learned this load.
 fn settled_at(load: Percent) -> Pid {
   var pid = Pid()
