@@ -199,16 +199,39 @@ pub spec fn Pid.is_taken_over(self, before: Pid, output: Percent) -> Bool {
 // Whether this controller is one tick on from `before`.
 pub spec fn Pid.follows(self, before: Pid, target: Celsius, reading: Celsius) -> Bool {
   error = target.units - reading.units
+  own = before.own_output(error, @derivative)
+  (was, step) = (before.output.units, @tuning.handover_step.units)
 
   // The derivative is kept up in every mode, so it's right when control comes back.
   @tuning == before.tuning
     and @last_reading == reading
     and @derivative == before.derivative_after(reading)
     and match before.mode {
-      :manual => @integral == before.integral
-      :handed_back => @integral == before.adopted_integral(error, @derivative)
-      :automatic | :catching_up => true
+      :automatic => @mode == :automatic and @output.units == own
+      :manual => @mode == :manual and @output.units == was and @integral == before.integral
+      :handed_back => {
+        @mode == :catching_up
+          and @output.units == was
+          and @integral == before.adopted_integral(error, @derivative)
+      }
+      // The ramp takes a whole step, up or down, until it meets the controller's own output.
+      :catching_up => {
+        @output.units == was + nearest_between(own - was, -step, step)
+          and @mode == if @output.units == own { :automatic } else { :catching_up }
+      }
     }
+}
+
+// The sum of the three terms, to the nearest hundredth of a percent that's within the limits.
+spec fn Pid.own_output(self, error: Int, derivative: Int) -> Int {
+  sum = error * @tuning.proportional.units + @gathered_integral(error) + derivative
+  nearest_between((sum + 5_000_000) / 10_000_000, @tuning.low.units, @tuning.high.units)
+}
+
+// The integral with this tick's error added in.
+spec fn Pid.gathered_integral(self, error: Int) -> Int {
+  sum = @integral + error * @tuning.integral.units
+  nearest_between(sum, billionths(@tuning.low), billionths(@tuning.high))
 }
 
 // The derivative term, smoothed and kept within 100%. The target plays no part in it.

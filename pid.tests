@@ -125,6 +125,30 @@ test "far from the target, the output ramps from the operator's without winding 
   expect pid.mode == :automatic and pid.integral == 0
 }
 
+// Hands back at this output, and lists the outputs until the ramp is over.
+fn ramp(edit pid: Pid, from: Percent, reading: Celsius) -> List<Percent> {
+  pid.take_over(from)
+  pid.give_back()
+  var outputs = List<Percent>()
+  while pid.mode != :automatic and outputs.size < 200 { outputs.push(pid.tick(45, reading)) }
+  outputs
+}
+
+test "a ramp down from full power takes every step to the controller's output" {
+  var pid = settled_at(23)
+  expect ramp(edit pid, 100, 45) == List.filled_by(78, steps => Percent(100 - steps))
+}
+
+test "a ramp goes by handover_step either way, and its last step is what's left" {
+  var pid = Pid(Tuning { ..no_gains, proportional: 10, handover_step: 12.5 })
+  expect ramp(edit pid, 0, 41) == [0, 12.5, 25, 37.5, 40]
+  expect ramp(edit pid, 100, 39) == [100, 87.5, 75, 62.5, 60]
+
+  pid = Pid(Tuning { ..no_gains, proportional: 10, handover_step: 0.25 })
+  expect ramp(edit pid, 0, 44.94) == [0, 0.25, 0.5, 0.6]
+  expect ramp(edit pid, 100, 35.06) == [100, 99.75, 99.5, 99.4]
+}
+
 test "near the target, the integral makes up the operator's output, and no ramp is needed" {
   var pid = Pid(Tuning { ..no_gains, proportional: 10 })
   pid.take_over(40)
