@@ -21,6 +21,7 @@
 - When control comes back, the integral moves toward the operator's output only as far as the three
   terms need to add up to it. If that output is at a limit, the integral stays as it was.
 - The ramp after manual control ends on the first tick that it meets the controller's own output.
+  Until then it takes whole steps, and the integral doesn't move the way that the ramp is going.
 - A cycle's on-time comes in one piece at its start. What rounding leaves over goes to later cycles.
 - One reading that's off target restarts a stage's dwell, and the wait for the chocolate to be ready.
 - The simulated thermometer reports hundredths of a degree, up to 63 ticks late. The simulated jacket

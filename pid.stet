@@ -97,6 +97,11 @@ pub fn Pid.tick(edit self, target: Celsius, reading: Celsius) -> Percent {
   claim if result == @tuning.high { @integral <= old @integral }
   claim if result == @tuning.low { @integral >= old @integral }
 
+  // Nor does it while a ramp is holding the output back, on its way up or down.
+  claim if old @mode == :catching_up and @mode == :catching_up {
+    if result > old @output { @integral <= old @integral } else { @integral >= old @integral }
+  }
+
   // Only the operator starts or ends manual control, and coming back from it makes no jump.
   claim (@mode == :manual) == (old @mode == :manual)
   claim if old @mode is :manual | :handed_back { result == old @output }
@@ -207,7 +212,11 @@ pub spec fn Pid.follows(self, before: Pid, target: Celsius, reading: Celsius) ->
     and @last_reading == reading
     and @derivative == before.derivative_after(reading)
     and match before.mode {
-      :automatic => @mode == :automatic and @output.units == own
+      :automatic => {
+        @mode == :automatic
+          and @output.units == own
+          and @integral == before.steered_integral(error, @output)
+      }
       :manual => @mode == :manual and @output.units == was and @integral == before.integral
       :handed_back => {
         @mode == :catching_up
@@ -218,6 +227,7 @@ pub spec fn Pid.follows(self, before: Pid, target: Celsius, reading: Celsius) ->
       :catching_up => {
         @output.units == was + nearest_between(own - was, -step, step)
           and @mode == if @output.units == own { :automatic } else { :catching_up }
+          and @integral == before.steered_integral(error, @output)
       }
     }
 }
@@ -232,6 +242,17 @@ spec fn Pid.own_output(self, error: Int, derivative: Int) -> Int {
 spec fn Pid.gathered_integral(self, error: Int) -> Int {
   sum = @integral + error * @tuning.integral.units
   nearest_between(sum, billionths(@tuning.low), billionths(@tuning.high))
+}
+
+// The integral after a tick that steers to this output. It gathers the error, unless the output
+// can't go any further the way that the error pushes: it's at a limit, or a whole step along a
+// ramp.
+spec fn Pid.steered_integral(self, error: Int, output: Percent) -> Int {
+  is_ramp = @mode == :catching_up
+  cannot_rise = output == @tuning.high or (is_ramp and output - @output == @tuning.handover_step)
+  cannot_fall = output == @tuning.low or (is_ramp and @output - output == @tuning.handover_step)
+  is_held = (error > 0 and cannot_rise) or (error < 0 and cannot_fall)
+  if is_held { @integral } else { @gathered_integral(error) }
 }
 
 // The derivative term, smoothed and kept within 100%. The target plays no part in it.

@@ -139,6 +139,18 @@ test "a ramp down from full power takes every step to the controller's output" {
   expect ramp(edit pid, 100, 45) == List.filled_by(78, steps => Percent(100 - steps))
 }
 
+test "a ramp down, with the chocolate too warm, doesn't drain the integral" {
+  var pid = settled_at(23)
+  expect ramp(edit pid, 100, 46) == List.filled_by(101, steps => Percent(100 - steps))
+  expect pid.integral == to_term(23)
+}
+
+test "on a ramp, the integral still gathers an error that shortens the ramp" {
+  var pid = Pid(Tuning { ..no_gains, integral: 5, handover_step: 20 })
+  expect ramp(edit pid, 100, 44) == [100, 80, 60, 40, 20]
+  expect pid.tick(45, 45) == 20
+}
+
 test "a ramp goes by handover_step either way, and its last step is what's left" {
   var pid = Pid(Tuning { ..no_gains, proportional: 10, handover_step: 12.5 })
   expect ramp(edit pid, 0, 41) == [0, 12.5, 25, 37.5, 40]
