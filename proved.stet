@@ -115,10 +115,11 @@ pub fn run_stage(edit progress: Progress, readings: [Celsius]) -> Int? {
       and every i in used - needed..used { counts_toward_end(recipe, stage, readings[i]) }
   }
 
-  // And it does end, if it's given such a run.
-  claim if readings.size >= needed
-      and readings.all(each => counts_toward_end(recipe, stage, each)) {
-    result == needed
+  // And it does end at the first such run, whatever came before.
+  claim every end in needed..=readings.size {
+    if every i in end - needed..end { counts_toward_end(recipe, stage, readings[i]) } {
+      result is some(used) and used <= end
+    }
   }
 
   first_stage = progress.stage
@@ -131,6 +132,10 @@ pub fn run_stage(edit progress: Progress, readings: [Celsius]) -> Int? {
 
     invariant run_length(progress) == done
       or not counts_toward_end(recipe, stage, readings[done - run_length(progress) - 1])
+
+    invariant every end in needed..=done {
+      any i in end - needed..end { not counts_toward_end(recipe, stage, readings[i]) }
+    }
 
     progress.tick(reading)
     if progress.stage != first_stage { return done + 1 }

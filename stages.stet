@@ -50,11 +50,14 @@ pub fn Progress.target(self) -> Celsius { @recipe.target(@stage) }
 
 // Whether the chocolate has been melted and cooled, and is now steady at its working temperature.
 pub fn Progress.is_ready(self) -> Bool {
+  claim result == (@stage == :holding and @ticks_on_target >= @recipe.dwell_ticks)
+
   @stage == :holding and @ticks_on_target == @recipe.dwell_ticks
 }
 
 pub fn Progress.tick(edit self, reading: Celsius) {
   claim @recipe == old @recipe
+  claim @follows(old self, reading)
 
   // No stage is skipped, and each one's counts start from nothing.
   claim if @stage != old @stage {
@@ -85,3 +88,34 @@ pub fn Progress.tick(edit self, reading: Celsius) {
 
 // Whether no reading has counted toward the end of this stage.
 pub spec fn Progress.is_fresh(self) -> Bool { @ticks_on_target == 0 and @ticks_too_warm == 0 }
+
+// Whether this is one reading on from `before`. The reading adds one to each run that it belongs to
+// and restarts the others, and the stage ends exactly when its run is complete.
+pub spec fn Progress.follows(self, before: Progress, reading: Celsius) -> Bool {
+  recipe = before.recipe
+  is_on_target = recipe.is_on_target(before.stage, reading)
+  on_target = if is_on_target { min(before.ticks_on_target + 1, recipe.dwell_ticks) } else { 0 }
+  too_warm = if reading > recipe.spoils_above { before.ticks_too_warm + 1 } else { 0 }
+  stage = match before.stage {
+    :melting => if on_target == recipe.dwell_ticks { Stage.cooling } else { :melting }
+    :cooling => if on_target == recipe.dwell_ticks { :holding } else { :cooling }
+    :holding => if too_warm == recipe.spoil_ticks { :melting } else { :holding }
+  }
+
+  @recipe == recipe
+    and @stage == stage
+    and if stage != before.stage {
+      @is_fresh()
+    } else {
+      @ticks_on_target == on_target and (stage != :holding or @ticks_too_warm == too_warm)
+    }
+}
+
+// The claims' own copy of Recipe.target, so that a slip there can't change them too.
+pub spec fn Recipe.aim(self, stage: Stage) -> Celsius {
+  if stage == :melting { @melt } else if stage == :cooling { @cool } else { @hold }
+}
+
+pub spec fn Recipe.is_on_target(self, stage: Stage, reading: Celsius) -> Bool {
+  -@tolerance <= reading - @aim(stage) <= @tolerance
+}
