@@ -52,7 +52,9 @@ Every reading is believed, so a real vat needs its own thermal cutout in case th
 For every reading and target that 64 bits can hold, and every tuning and recipe:
 - The output stays within its limits, under manual control too.
 - Nothing overflows or panics, in the controller or the vat.
-- On a tick whose output is at a limit, the integral doesn't move toward that limit.
+- On a tick whose output is at a limit, the integral doesn't move toward that limit, with one
+  exception: as cooling ends, a `Controller` sets it back to the lower limit, even if the output is
+  there.
 - The operator's output holds until control is given back. The first output after that is the same,
   and each one on the ramp that follows differs from the last by at most `handover_step`.
 - Over each cycle, the heater's on-time is less than one tick from the demand at its start, whatever

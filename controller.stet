@@ -25,9 +25,25 @@ pub fn Controller.new(
 
 // Call this once a tick, even under manual control, and set the relays as it says.
 pub fn Controller.tick(edit self, reading: Celsius) -> Switches {
+  // Each part moves on by exactly one tick, whoever has the heater.
+  claim @progress.follows(old @progress, reading)
+  claim @pid.follows(
+    if @ended_cooling(old self) { (old @pid).without_integral() } else { old @pid },
+    @progress.recipe.aim(@progress.stage),
+    reading,
+  )
+
   claim @pid.tuning == old @pid.tuning
   claim @heater.follows(old @heater, @pid.output, result.heater)
   claim result.cooler == (@progress.stage == :cooling)
+
+  // The integral doesn't move toward a limit that the output is at, except that it's cleared as
+  // cooling ends.
+  claim if @pid.output == @pid.tuning.high { @pid.integral_term() <= (old @pid).integral_term() }
+  claim if @pid.output == @pid.tuning.low and not @ended_cooling(old self) {
+    @pid.integral_term() >= (old @pid).integral_term()
+  }
+
   claim never allocates
   claim terminates
 
@@ -46,7 +62,20 @@ pub fn Controller.tick(edit self, reading: Celsius) -> Switches {
 
 // Gives the operator the heater, from its next cycle. The stages and the cooler carry on.
 pub fn Controller.take_over(edit self, output: Percent) fails OutsideLimits {
+  claim succeeds == (@pid.tuning.low <= output <= @pid.tuning.high)
+  claim if succeeds { @pid.is_taken_over(old @pid, output) } else { @pid == old @pid }
+  claim @progress == old @progress and @heater == old @heater
+
   @pid.take_over(output)
 }
 
-pub fn Controller.give_back(edit self) { @pid.give_back() }
+pub fn Controller.give_back(edit self) {
+  claim @pid.is_given_back(old @pid)
+  claim @progress == old @progress and @heater == old @heater
+
+  @pid.give_back()
+}
+
+spec fn Controller.ended_cooling(self, before: Controller) -> Bool {
+  before.progress.stage == :cooling and @progress.stage != :cooling
+}

@@ -107,3 +107,62 @@ test "chocolate that the operator overheats is tempered again" {
   kitchen.controller.give_back()
   kitchen.expect_good_batch(3600)
 }
+
+fn Controller.feed(edit self, reading: Celsius, ticks: Int) {
+  for _ in 0..ticks { _ = @tick(reading) }
+}
+
+type Operator = absent | in_control | meddling
+
+test "each stage takes exactly its readings, whatever the operator does" {
+  operator = each(Operator.all)
+  var controller = Controller()
+  if operator == :in_control { controller.take_over(60) }
+
+  script: List<(Celsius, Int, Stage)> = [
+    (45, 120, :melting),
+    (27, 120, :cooling),
+    (34.001, 10, :holding),
+    (45, 120, :melting),
+  ]
+
+  for (reading, ticks, stage) in script {
+    for tick in 0..ticks {
+      if operator == :meddling and tick % 7 == 0 { controller.take_over(60) }
+      if operator == :meddling and tick % 7 == 3 { controller.give_back() }
+
+      expect controller.progress.stage == stage
+      switches = controller.tick(reading)
+      expect switches.cooler == (controller.progress.stage == :cooling)
+    }
+  }
+
+  expect controller.progress.stage == :cooling
+}
+
+// A controller that's one reading from the end of cooling. Its integral has learned 30%.
+fn nearly_cooled() -> Controller {
+  tuning = Tuning { proportional: 0, integral: 0, derivative: 0, low: 10, handover_step: 100 }
+  var controller = Controller(tuning: tuning)
+  controller.feed(45, 120)
+  controller.take_over(30)
+  controller.give_back()
+  controller.feed(27, 119)
+  controller
+}
+
+test "the integral goes back to the lower limit as cooling ends" {
+  var controller = nearly_cooled()
+  expect controller.pid.output == 30
+  controller.feed(27, 1)
+  expect controller.progress.stage == :holding and controller.pid.output == 10
+}
+
+test "it does so even if the operator is holding the output at its lower limit" {
+  var controller = nearly_cooled()
+  controller.take_over(10)
+  controller.feed(27, 1)
+  controller.give_back()
+  controller.feed(27, 2)
+  expect controller.pid.mode == :automatic and controller.pid.output == 10
+}

@@ -74,15 +74,14 @@ pub fn Pid.take_over(edit self, output: Percent) fails OutsideLimits {
 
 // Ends manual control. It does nothing if the operator doesn't have control.
 pub fn Pid.give_back(edit self) {
-  claim self
-    == Pid { ..old self, mode: if old @mode == :manual { :handed_back } else { old @mode } }
+  claim @is_given_back(old self)
 
   if @mode == :manual { @mode = :handed_back }
 }
 
 // Forgets the load that the integral has learned, for when that load has gone.
 pub fn Pid.clear_integral(edit self) {
-  claim self == Pid { ..old self, integral: to_term(@tuning.low) }
+  claim self == (old self).without_integral()
 
   @integral = to_term(@tuning.low)
 }
@@ -201,6 +200,16 @@ pub spec fn Pid.is_taken_over(self, before: Pid, output: Percent) -> Bool {
   self == Pid { ..before, mode: :manual, output }
 }
 
+// Whether this is `before`, with any manual control ended and nothing else changed.
+pub spec fn Pid.is_given_back(self, before: Pid) -> Bool {
+  self == Pid { ..before, mode: if before.mode == :manual { :handed_back } else { before.mode } }
+}
+
+pub spec fn Pid.without_integral(self) -> Pid { Pid { ..self, integral: billionths(@tuning.low) } }
+
+// Lets other modules' claims speak of the integral, which is private.
+pub spec fn Pid.integral_term(self) -> Int { @integral }
+
 // Whether this controller is one tick on from `before`.
 pub spec fn Pid.follows(self, before: Pid, target: Celsius, reading: Celsius) -> Bool {
   error = target.units - reading.units
@@ -244,9 +253,8 @@ spec fn Pid.gathered_integral(self, error: Int) -> Int {
   nearest_between(sum, billionths(@tuning.low), billionths(@tuning.high))
 }
 
-// The integral after a tick that steers to this output. It gathers the error, unless the output
-// can't go any further the way that the error pushes: it's at a limit, or a whole step along a
-// ramp.
+// The integral after a tick that steers to this output. It gathers the error, unless that pushes
+// on an output which can go no further: it's at a limit, or it has taken a ramp's whole step.
 spec fn Pid.steered_integral(self, error: Int, output: Percent) -> Int {
   is_ramp = @mode == :catching_up
   cannot_rise = output == @tuning.high or (is_ramp and output - @output == @tuning.handover_step)
