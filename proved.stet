@@ -144,6 +144,81 @@ pub fn run_stage(edit progress: Progress, readings: [Celsius]) -> Int? {
   none
 }
 
+// Runs a new controller through any readings, with any meddling by the operator. Returns how many
+// ticks had passed when melting last ended, and when cooling did.
+pub fn run_batch(edit controller: Controller, events: [Event]) -> (Int, Int) {
+  require controller.progress == Progress(controller.progress.recipe)
+
+  spec recipe = old controller.progress.recipe
+
+  // The cooler never runs on chocolate that hasn't been melted.
+  claim if controller.progress.stage != :melting { has_dwelt(recipe, :melting, events, result.0) }
+
+  // Chocolate is never called ready unless it was melted, then cooled, and has just been held, each
+  // for its full time.
+  claim if controller.progress.is_ready() {
+    has_dwelt(recipe, :cooling, events, result.1)
+      and has_dwelt(recipe, :holding, events, events.size)
+      and result.0 + recipe.dwell_ticks <= result.1 <= events.size - recipe.dwell_ticks
+  }
+
+  // Nor if it has been overheated since it cooled.
+  claim if controller.progress.is_ready() { not has_spoiled(recipe, events, result.1, events.size) }
+
+  var melted_at = 0, cooled_at = 0
+  for done, event in events {
+    invariant controller.progress.recipe == recipe
+    invariant controller.progress.ticks_on_target
+      <= done - match controller.progress.stage {
+        :melting => 0
+        :cooling => melted_at
+        :holding => cooled_at
+      }
+
+    invariant every i in done - controller.progress.ticks_on_target..done {
+      recipe.is_on_target(controller.progress.stage, events[i].reading)
+    }
+
+    invariant if controller.progress.stage != :melting {
+      has_dwelt(recipe, :melting, events, melted_at)
+    }
+
+    invariant if controller.progress.stage == :holding {
+      has_dwelt(recipe, :cooling, events, cooled_at)
+        and melted_at + recipe.dwell_ticks <= cooled_at
+        and not has_spoiled(recipe, events, cooled_at, done)
+    }
+
+    invariant if controller.progress.stage == :holding {
+      warm_from = done - controller.progress.ticks_too_warm
+      warm_from == cooled_at
+        or (warm_from > cooled_at and events[warm_from - 1].reading <= recipe.spoils_above)
+    }
+
+    before = controller.progress.stage
+    _ = apply(edit controller, event)
+    if controller.progress.stage != before {
+      if before == :melting { melted_at = done + 1 }
+      if before == :cooling { cooled_at = done + 1 }
+    }
+  }
+
+  (melted_at, cooled_at)
+}
+
+// Whether the readings just before `end` make a full run at the stage's target.
+spec fn has_dwelt(recipe: Recipe, stage: Stage, events: [Event], end: Int) -> Bool {
+  recipe.dwell_ticks <= end <= events.size
+    and every i in end - recipe.dwell_ticks..end { recipe.is_on_target(stage, events[i].reading) }
+}
+
+// Whether the readings between these two times include a full run that's too warm.
+spec fn has_spoiled(recipe: Recipe, events: [Event], from: Int, to: Int) -> Bool {
+  0 <= from and to <= events.size and any end in from + recipe.spoil_ticks..=to {
+    every i in end - recipe.spoil_ticks..end { events[i].reading > recipe.spoils_above }
+  }
+}
+
 spec fn counts_toward_end(recipe: Recipe, stage: Stage, reading: Celsius) -> Bool {
   match stage {
     :melting => -recipe.tolerance <= reading - recipe.melt <= recipe.tolerance
