@@ -40,6 +40,10 @@ pub fn run_cycle(edit controller: Controller, events: [Event]) -> (Percent, Int)
   require controller.heater.ticks_left == 0 and events.size == controller.heater.cycle_ticks
   claim is_within_a_tick(result.1, events.size, result.0)
 
+  // So the heater itself keeps to the limits, as nearly as whole ticks can.
+  claim (result.1 - 1) * 10_000 < (old controller.pid.tuning).high.units * events.size
+  claim (result.1 + 1) * 10_000 > (old controller.pid.tuning).low.units * events.size
+
   // The demand is the real one: if the operator sets it as the cycle starts, it's theirs.
   claim if events[0].operator is :take_over(output) {
     if controller.pid.tuning.low <= output <= controller.pid.tuning.high { result.0 == output }

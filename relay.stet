@@ -46,14 +46,19 @@ pub fn Relay.tick(edit self, demand: Percent) -> Bool {
 }
 
 // Whether this relay is one tick on from `before`. A cycle's first tick plans its on-time, and the
-// others keep to that plan.
+// others keep to that plan. The on-time comes first, and what rounding leaves over is still owed.
 pub spec fn Relay.follows(self, before: Relay, demand: Percent, is_on: Bool) -> Bool {
   planned = @on_ticks_left + if is_on { 1 } else { 0 }
   @cycle_ticks == before.cycle_ticks
+    and is_on == (planned > 0)
     and if before.ticks_left == 0 {
-      @ticks_left == @cycle_ticks - 1 and is_within_a_tick(planned, @cycle_ticks, demand)
+      @ticks_left == @cycle_ticks - 1
+        and is_within_a_tick(planned, @cycle_ticks, demand)
+        and planned * 10_000 + @owed == demand.units * @cycle_ticks + before.owed
     } else {
-      @ticks_left == before.ticks_left - 1 and planned == before.on_ticks_left
+      @ticks_left == before.ticks_left - 1
+        and planned == before.on_ticks_left
+        and @owed == before.owed
     }
 }
 

@@ -32,6 +32,13 @@ test "the longest cycle gets its exact share" {
   expect draw(edit relay, 99.99, 1_000_000).count(".") == 100
 }
 
+test "a long cycle's on-time also comes first, and its rounding is carried over" {
+  var relay = Relay(100)
+  for on_ticks in [3, 2, 3, 2] {
+    expect draw(edit relay, 2.5, 100) == "#".repeat(on_ticks) + ".".repeat(100 - on_ticks)
+  }
+}
+
 type ShortCycle = Int where 1 <= it <= 30
 
 test "rounding doesn't add up over many cycles" (ticks: ShortCycle, demands: List<Percent>) {
