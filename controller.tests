@@ -166,3 +166,19 @@ test "it does so even if the operator is holding the output at its lower limit" 
   controller.feed(27, 2)
   expect controller.pid.mode == :automatic and controller.pid.output == 10
 }
+
+test "the defaults are the ones that the README gives" {
+  controller = Controller()
+  expect controller.progress.recipe == Recipe {
+    melt: 45,
+    cool: 27,
+    hold: 31.5,
+    dwell_ticks: 120,
+    tolerance: 0.5,
+    spoil_ticks: 10,
+    spoils_above: 34,
+  }
+
+  expect controller.heater.cycle_ticks == 10 and controller.pid.tuning.handover_step == 1
+  expect controller.pid.output == 0
+}

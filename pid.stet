@@ -54,6 +54,8 @@ pub type Pid {
 
 pub fn Pid.new(tuning: Tuning = Tuning {}) -> Pid {
   claim result.tuning == tuning and result.mode == :automatic
+  claim result.output == tuning.low and result.integral == billionths(tuning.low)
+  claim result.derivative == 0 and result.last_reading is none
 
   Pid { tuning, output: tuning.low, integral: to_term(tuning.low) }
 }
@@ -108,6 +110,9 @@ pub fn Pid.tick(edit self, target: Celsius, reading: Celsius) -> Percent {
   claim if old @mode == :catching_up {
     -@tuning.handover_step <= result - old @output <= @tuning.handover_step
   }
+
+  // No tuning can leave the output stuck on a ramp.
+  claim if old @mode == :catching_up and result == old @output { @mode == :automatic }
 
   claim never allocates
   claim terminates

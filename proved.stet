@@ -148,6 +148,12 @@ pub fn run_stage(edit progress: Progress, readings: [Celsius]) -> Int? {
   none
 }
 
+// No recipe can put the temperatures out of order, or call chocolate spoiled while it's on target.
+pub proof fn every_recipe_tempers(recipe: Recipe, reading: Celsius) {
+  claim recipe.aim(:cooling) < recipe.aim(:holding) < recipe.aim(:melting)
+  claim if recipe.is_on_target(:holding, reading) { reading <= recipe.spoils_above }
+}
+
 // Runs a new controller through any readings, with any meddling by the operator. Returns how many
 // ticks had passed when melting last ended, and when cooling did.
 pub fn run_batch(edit controller: Controller, events: [Event]) -> (Int, Int) {
