@@ -1,0 +1,56 @@
+// Runs a batch whose gains, cycle and stages are all huge. A tick whose work grew with a setting,
+// or with how long a stage had lasted, would take hours over it.
+import tempering { Celsius, Controller, Recipe, Stage, Tuning }
+
+const million = 1_000_000
+const time_allowed = 10s
+
+const recipe = Recipe { dwell_ticks: million, spoil_ticks: million }
+
+const tuning = Tuning {
+  proportional: 1_000_000,
+  integral: 1_000_000,
+  derivative: 1_000_000,
+  smoothing_ticks: million,
+  handover_step: 0.01,
+}
+
+// Each stage, and a reading that ends it.
+const stages: List<(Stage, Celsius)> = [
+  (:melting, 44.5),
+  (:cooling, 27.5),
+  (:holding, Celsius.units(Int.max_value())),
+]
+
+fn main() -> u8 {
+  if fault() is some(reason) {
+    Log.line("the largest batch failed: {reason}")
+    return 1
+  }
+
+  0
+}
+
+fn fault() -> Text? {
+  started = Clock.monotonic()
+  var controller = Controller(recipe, tuning, million)
+  for (stage, reading) in stages {
+    for tick in 0..million {
+      if controller.progress.stage != stage { return "{stage} isn't the stage at its tick {tick}" }
+      if tick % 1000 == 0 and Clock.monotonic() - started > time_allowed {
+        return "it ran out of time while {stage}, at tick {tick}"
+      }
+
+      // The operator keeps stepping in, so that every mode is timed.
+      if tick % 40_000 == 0 {
+        controller.take_over(50) catch e { return "{e}" }
+      }
+
+      if tick % 40_000 == 10_000 { controller.give_back() }
+      _ = controller.tick(reading)
+    }
+  }
+
+  if controller.progress.stage != Stage.melting { return "the overheated batch didn't restart" }
+  none
+}
