@@ -175,9 +175,18 @@ pub fn run_batch(edit controller: Controller, events: [Event]) -> (Int, Int) {
   // Nor if it has been overheated since it cooled.
   claim if controller.progress.is_ready() { not has_spoiled(recipe, events, result.1, events.size) }
 
+  // And readings that keep to the recipe do make it ready, whatever the operator does.
+  claim if is_by_the_book(recipe, events) { controller.progress.is_ready() }
+
   var melted_at = 0, cooled_at = 0
   for done, event in events {
     invariant controller.progress.recipe == recipe
+    invariant if is_by_the_book(recipe, events) {
+      (stage, began) = scheduled_stage(recipe, done)
+      controller.progress.stage == stage
+        and controller.progress.ticks_on_target == min(done - began, recipe.dwell_ticks)
+    }
+
     invariant controller.progress.ticks_on_target
       <= done - match controller.progress.stage {
         :melting => 0
@@ -214,6 +223,20 @@ pub fn run_batch(edit controller: Controller, events: [Event]) -> (Int, Int) {
   }
 
   (melted_at, cooled_at)
+}
+
+// Whether the readings give each stage its full run in turn, and then stay on target.
+spec fn is_by_the_book(recipe: Recipe, events: [Event]) -> Bool {
+  events.size >= 3 * recipe.dwell_ticks and every at, event in events {
+    recipe.is_on_target(scheduled_stage(recipe, at).0, event.reading)
+  }
+}
+
+// The stage after this many ticks if no reading is off target, and when it began.
+spec fn scheduled_stage(recipe: Recipe, ticks: Int) -> (Stage, Int) {
+  if ticks < recipe.dwell_ticks { return (:melting, 0) }
+  if ticks < 2 * recipe.dwell_ticks { return (:cooling, recipe.dwell_ticks) }
+  (:holding, 2 * recipe.dwell_ticks)
 }
 
 // Whether the readings just before `end` make a full run at the stage's target.
