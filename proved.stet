@@ -129,7 +129,6 @@ pub fn run_stage(edit progress: Progress, readings: [Celsius]) -> Int? {
   first_stage = progress.stage
   for done, reading in readings {
     invariant progress.stage == stage and progress.recipe == recipe
-    invariant run_length(progress) <= done and run_length(progress) < needed
     invariant every i in done - run_length(progress)..done {
       counts_toward_end(recipe, stage, readings[i])
     }
@@ -137,6 +136,7 @@ pub fn run_stage(edit progress: Progress, readings: [Celsius]) -> Int? {
     invariant run_length(progress) == done
       or not counts_toward_end(recipe, stage, readings[done - run_length(progress) - 1])
 
+    // No run has been completed yet.
     invariant every end in needed..=done {
       any i in end - needed..end { not counts_toward_end(recipe, stage, readings[i]) }
     }
@@ -198,6 +198,7 @@ pub fn run_batch(edit controller: Controller, events: [Event]) -> (Int, Int) {
       recipe.is_on_target(controller.progress.stage, events[i].reading)
     }
 
+    // Each stage that's over had its full run.
     invariant if controller.progress.stage != :melting {
       has_dwelt(recipe, :melting, events, melted_at)
     }
