@@ -4,6 +4,9 @@
 - What should happen when the thermometer is broken for good? The spec asks only that a wild reading
   can't overflow or push the output past its limits, so every reading is believed. A thermometer
   that's stuck cold keeps the heater at its upper limit, and a real vat needs its own thermal cutout.
+- Should a ramp outlast one wild reading? After a hand-back at or next to a limit, a wild reading
+  can put the controller's own output at that limit too. The two have then met, so the ramp ends,
+  and the next output can be far from the operator's. That's kept, since every reading is believed.
 
 ## Rules that must always hold
 1. The heater is never asked for more or less than the limits that I set.
@@ -16,7 +19,8 @@
 
 ## Other rules
 - The stages and the cooler go by the readings, even while the operator has the heater.
-- The output starts at its lower limit, and the integral goes back there when the cooler shuts off.
+- The output starts at its lower limit, and the integral goes back there when the cooler shuts off,
+  even if the operator has the heater or the output is at that limit.
 - The derivative follows the reading and not the error, is smoothed, and is at most 100% either way.
 - When control comes back, the integral moves toward the operator's output only as far as the three
   terms need to add up to it. If that output is at a limit, the integral stays as it was.

@@ -207,6 +207,16 @@ test "a wild reading as control comes back makes no jump, and does no lasting ha
   expect pid.output == if wild == coldest { 23 } else { 30 }
 }
 
+// NOTES.md has an open question about this.
+test "a wild reading that meets the operator's output at a limit ends the ramp" {
+  var pid = settled_at(23)
+  pid.take_over(100)
+  pid.give_back()
+  expect pid.tick(45, 45) == 100
+  expect pid.tick(45, coldest) == 100
+  expect pid.mode == :automatic and pid.tick(45, 45) == 0
+}
+
 test "handing back at full power or none keeps the load that was learned" {
   var pid = settled_at(23)
   pid.take_over(each(0, 100))
