@@ -49,27 +49,45 @@ above 34 °C start the batch again. A `Recipe` sets all of those numbers.
 Every reading is believed, so a real vat needs its own thermal cutout in case the thermometer fails.
 
 ## What's proved
-For every reading and target that 64 bits can hold, and every tuning and recipe:
-- The output stays within its limits, under manual control too.
-- Nothing overflows or panics, in the controller or the vat.
-- On a tick whose output is at a limit, the integral doesn't move toward that limit, with one
-  exception: as cooling ends, a `Controller` sets it back to the lower limit, even if the output is
-  there.
-- The operator's output holds until control is given back. The first output after that is the same,
-  and each one on the ramp that follows differs from the last by at most `handover_step`.
-- Over each cycle, the heater's on-time is less than one tick from the demand at its start, whatever
-  the readings or the operator do meanwhile.
-- No stage is skipped. A stage ends only after its full run of readings, and does end if it begins
-  with one. The cooler is on exactly while cooling.
-- A tick always ends, and allocates nothing.
+For every reading and target that 64 bits can hold, and every tuning and recipe, these hold of a
+`Controller`, and of a `Pid`, a `Relay` or a `Progress` that's used alone:
+- **Limits.** The output stays within its limits, under manual control too. Over each cycle, so does
+  the heater's on-time, to within a tick.
+- **Arithmetic.** Nothing overflows or panics, in the controller or the vat.
+- **The three terms.** In automatic, the output is their sum, rounded and limited. The derivative
+  follows every reading, under manual control too. A `Controller` aims at its current stage's
+  target.
+- **Windup.** On a tick whose output is at a limit, the integral doesn't move toward that limit,
+  with one exception: as cooling ends, a `Controller` sets it back to the lower limit, even if the
+  output is there. With the same exception, it doesn't move the way that an unfinished ramp is
+  going.
+- **Handing back.** The operator's output holds until control is given back, and the first output
+  after that is the same. On that tick the integral moves toward it, as far as the three terms need,
+  unless it's at a limit. The output then ramps up or down by a whole `handover_step` a tick, or by
+  what's left, and the ramp ends exactly when it meets the controller's own output. From then on it
+  may move by any amount in a tick.
+- **The relay.** Over each cycle, the heater's on-time is less than one tick from the demand at its
+  start, whatever the readings or the operator do meanwhile. It comes in one piece at the start, and
+  what rounding leaves over is carried to the next cycle.
+- **The stages.** Each reading counts once, whatever the operator does. No stage is skipped, and
+  each ends at its first full run of readings, and no sooner. The cooler is on exactly while
+  cooling.
+- **Readiness.** Chocolate is called ready only after a full run of readings at each of the three
+  temperatures in turn, with no overheating run since it cooled. Readings that keep to the recipe do
+  make it ready.
+- **Work.** A tick always ends, and allocates nothing.
+
+The proofs stop at the readings. They don't say that the chocolate is at the temperature that was
+read, that it ever reaches a target, or that a ramp catches an output which keeps moving away.
 
 ## What's only tested
-- That the three terms are the textbook's, by comparison with a floating-point controller.
-- When the ramp ends, what the integral takes from the operator, and when chocolate counts as ready.
-- That the relay's rounding doesn't add up over many cycles.
-- That the controller feeds each part the right reading and target, the vat's physics, and that the
-  default gains temper its chocolate well.
-- That a tick's work is constant. It has no loops, and test/thousand_batches.stet times 1,000 batches
-  of 5,000 ticks, in varied vats and with wild readings mixed in. They take about 0.15 s.
+- That the proved formulas for the three terms are the textbook's, by comparison with a
+  floating-point controller.
+- The vat's physics, that the default gains temper its chocolate well, and that the defaults are the
+  numbers given above.
+- That a tick's work is constant. It has no loops. test/thousand_batches.stet times 1,000 batches of
+  5,000 ticks, in varied vats and with wild readings mixed in, which take about 0.15 s.
+  test/largest_settings.stet times a batch whose cycle and stages are each a million ticks long.
 
+## What's checked at run time
 A setting's range, such as `low <= high`, is checked where you build it, and panics if it's wrong.
