@@ -4,9 +4,16 @@
 - What should happen when the thermometer is broken for good? The spec asks only that a wild reading
   can't overflow or push the output past its limits, so every reading is believed. A thermometer
   that's stuck cold keeps the heater at its upper limit, and a real vat needs its own thermal cutout.
+- Should the ramp after manual control be steeper? At 1% a tick, coming down from full power adds
+  about 2 °C. So 20 seconds at 100% and a hand-back spoil a ready batch, which then starts again. At
+  5% a tick it survives, but the output is nearer to jumping.
+- Does "without a jump" cover the heater's share from one cycle to the next? It's taken to be about
+  the output, tick by tick. The heater gets a cycle's steps at once: up to 10% by default, and 0% to
+  100% with a cycle of 100 ticks. One step a cycle would be smooth, but would overheat more.
 - Should a ramp outlast one wild reading? After a hand-back at or next to a limit, a wild reading
   can put the controller's own output at that limit too. The two have then met, so the ramp ends,
-  and the next output can be far from the operator's. That's kept, since every reading is believed.
+  and the output can go 100, 100, 0 or 0, 0, 100. That's kept, since a wild reading moves the output
+  as far in automatic, and the simulated batch survives it.
 
 ## Rules that must always hold
 1. The heater is never asked for more or less than the limits that I set.

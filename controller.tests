@@ -108,6 +108,60 @@ test "chocolate that the operator overheats is tempered again" {
   kitchen.expect_good_batch(3600)
 }
 
+// A ready batch, just after the operator has had the heater at full power for this long.
+fn boosted(ticks: Int, tuning: Tuning = Tuning {}) -> Kitchen {
+  var kitchen = Kitchen { controller: Controller(tuning: tuning), vat: Vat() }
+  kitchen.run(3600)
+  kitchen.controller.take_over(100) catch e { panic("{e}") }
+  kitchen.run(ticks)
+  kitchen.controller.give_back()
+  kitchen
+}
+
+// NOTES.md has an open question about this.
+test "the ramp down from 20 seconds at full power spoils a ready batch, unless it's steeper" {
+  var gentle = boosted(20), steep = boosted(20, Tuning { handover_step: 5 })
+  gentle.run(300)
+  expect gentle.stage() == :melting
+
+  for _ in 0..900 {
+    steep.tick()
+    expect steep.vat.chocolate() < 33
+  }
+
+  expect steep.controller.progress.is_ready()
+}
+
+test "a wild reading that ends a ramp early doesn't spoil the batch" {
+  var kitchen = boosted(10)
+  kitchen.tick()
+  kitchen.vat.tick(kitchen.controller.tick(Celsius.units(Int.min_value())))
+  expect kitchen.controller.pid.mode == :automatic
+
+  for _ in 0..900 {
+    kitchen.tick()
+    expect kitchen.vat.chocolate() < 32.5
+  }
+
+  expect kitchen.controller.progress.is_ready()
+}
+
+// NOTES.md has an open question about this.
+test "the heater gets a whole cycle's worth of a ramp at once" {
+  (cycle_ticks, second_cycle) = each((10, 1), (60, 36), (100, 100))
+  var controller = Controller(cycle_ticks: cycle_ticks)
+  controller.take_over(0)
+  controller.give_back()
+  for expected in [0, second_cycle] {
+    var on_ticks = 0
+    for _ in 0..cycle_ticks {
+      if controller.tick(20).heater { on_ticks += 1 }
+    }
+
+    expect on_ticks == expected
+  }
+}
+
 fn Controller.feed(edit self, reading: Celsius, ticks: Int) {
   for _ in 0..ticks { _ = @tick(reading) }
 }
