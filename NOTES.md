@@ -2,8 +2,10 @@
 
 ## Open questions
 - What should happen when the thermometer is broken for good? The spec asks only that a wild reading
-  can't overflow or push the output past its limits, so every reading is believed. A thermometer
-  that's stuck cold keeps the heater at its upper limit, and a real vat needs its own thermal cutout.
+  can't overflow or push the output past its limits, so every reading is believed. One that's stuck
+  below the target takes the heater to its upper limit. If it's stuck just below, as at 31.4 °C, the
+  simulated chocolate reaches 94 °C and is still called ready. The alternative is a fault state that
+  turns the heater off.
 - Should the ramp after manual control be steeper? At 1% a tick, coming down from full power adds
   about 2 °C. So 20 seconds at 100% and a hand-back spoil a ready batch, which then starts again. At
   5% a tick it survives, but the output is nearer to jumping.
@@ -14,6 +16,10 @@
   can put the controller's own output at that limit too. The two have then met, so the ramp ends,
   and the output can go 100, 100, 0 or 0, 0, 100. That's kept, since a wild reading moves the output
   as far in automatic, and the simulated batch survives it.
+- Should chocolate that has gone cold be melted again? Only overheating restarts a batch. Left at
+  20 °C with the heater off, and then warmed back to 31.5 °C, it's called ready.
+- Should a stage give up? One whose target is out of reach waits forever, with no warning. Holding
+  does so in a 33 °C room, since the cooler is off then.
 
 ## Rules that must always hold
 1. The heater is never asked for more or less than the limits that I set.
@@ -25,6 +31,8 @@
 7. Every tick takes a bounded amount of work, and allocates nothing.
 
 ## Other rules
+- The integral may move away from a limit that the output is at. Otherwise a controller with only
+  an integral gain couldn't leave its lower limit on a small error.
 - The stages and the cooler go by the readings, even while the operator has the heater.
 - The output starts at its lower limit, and the integral goes back there when the cooler shuts off,
   even if the operator has the heater or the output is at that limit.

@@ -166,6 +166,31 @@ fn Controller.feed(edit self, reading: Celsius, ticks: Int) {
   for _ in 0..ticks { _ = @tick(reading) }
 }
 
+// NOTES.md has an open question about this.
+test "a thermometer that sticks just below the target burns chocolate that's still called ready" {
+  var kitchen = Kitchen()
+  kitchen.run(3600)
+  for _ in 0..7200 { kitchen.vat.tick(kitchen.controller.tick(31.4)) }
+  expect kitchen.vat.chocolate() > 90 and kitchen.controller.progress.is_ready()
+}
+
+// NOTES.md has an open question about this.
+test "chocolate that has gone cold is warmed and called ready, without being melted again" {
+  var kitchen = Kitchen()
+  kitchen.run(3600)
+  kitchen.controller.take_over(0)
+  kitchen.run(7200)
+  expect kitchen.is_near(20, 0.5)
+
+  kitchen.controller.give_back()
+  for _ in 0..3600 {
+    kitchen.tick()
+    expect kitchen.stage() == :holding
+  }
+
+  expect kitchen.controller.progress.is_ready()
+}
+
 type Operator = absent | in_control | meddling
 
 test "each stage takes exactly its readings, whatever the operator does" {
