@@ -36,6 +36,9 @@ The demo charts a whole batch, in which an operator steps in:
 | `give_back()` | Returns to automatic. The output starts at the operator's, and moves by at most `handover_step` (1%) a tick until it meets the controller's. |
 | `progress.stage`, `progress.is_ready()`, `pid.output`, `pid.mode` | Say how the batch is going. |
 
+A `Percent` is from 0 to 100, and `Percent(n)` panics on anything else, before `take_over` can refuse
+it. So check an operator's number with `Percent.of(n)`, which returns none if it's out of range.
+
 For milk chocolate, pass `Recipe { melt: 45, cool: 26, hold: 29.5, spoils_above: 32 }`. To cap the
 heater, pass `Tuning { high: 80 }`. Temperatures, percents and gains are written as decimals and
 stored as integers, so a sensor's thousandths of a degree are `Celsius.units(n)`. Gains and times
@@ -46,7 +49,13 @@ after 120 readings in a row within 0.5 °C of the target, and the same run while
 chocolate ready. The cooler is on for the whole cooling stage. While holding, 10 readings in a row
 above 34 °C start the batch again. A `Recipe` sets all of those numbers.
 
+**Choosing `handover_step`.** The heater takes a new share only once a cycle, so it gets a cycle's
+worth of steps at once: up to 10% by default, and the whole ramp with a cycle of 100 ticks. A small
+step has a cost too. Ramping down from full power at 1% a tick warms the simulated chocolate by
+about 2 °C, which can spoil a batch that's being held.
+
 Every reading is believed, so a real vat needs its own thermal cutout in case the thermometer fails.
+One that sticks just below the target burns the chocolate, while `is_ready()` stays true.
 
 ## What's proved
 For every reading and target that 64 bits can hold, and every tuning and recipe, these hold of a
@@ -64,8 +73,8 @@ For every reading and target that 64 bits can hold, and every tuning and recipe,
 - **Handing back.** The operator's output holds until control is given back, and the first output
   after that is the same. On that tick the integral moves toward it, as far as the three terms need,
   unless it's at a limit. The output then ramps up or down by a whole `handover_step` a tick, or by
-  what's left, and the ramp ends exactly when it meets the controller's own output. From then on it
-  may move by any amount in a tick.
+  what's left, and the ramp ends exactly when it meets the controller's own output, even if a wild
+  reading is what made them meet. From then on it may move by any amount in a tick.
 - **The relay.** Over each cycle, the heater's on-time is less than one tick from the demand at its
   start, whatever the readings or the operator do meanwhile. It comes in one piece at the start, and
   what rounding leaves over is carried to the next cycle.
@@ -78,7 +87,8 @@ For every reading and target that 64 bits can hold, and every tuning and recipe,
 - **Work.** A tick always ends, and allocates nothing.
 
 The proofs stop at the readings. They don't say that the chocolate is at the temperature that was
-read, that it ever reaches a target, or that a ramp catches an output which keeps moving away.
+read, that it ever reaches a target, or that a ramp ever ends. One can keep missing an output that
+moves away from it, or that a noisy thermometer throws from side to side.
 
 ## What's only tested
 - That the proved formulas for the three terms are the textbook's, by comparison with a

@@ -111,7 +111,7 @@ pub fn Pid.tick(edit self, target: Celsius, reading: Celsius) -> Percent {
     -@tuning.handover_step <= result - old @output <= @tuning.handover_step
   }
 
-  // No tuning can leave the output stuck on a ramp.
+  // Whatever the tuning, the output never stands still on a ramp that goes on.
   claim if old @mode == :catching_up and result == old @output { @mode == :automatic }
 
   claim never allocates
