@@ -166,12 +166,14 @@ fn Controller.feed(edit self, reading: Celsius, ticks: Int) {
   for _ in 0..ticks { _ = @tick(reading) }
 }
 
-// NOTES.md has an open question about this.
-test "a thermometer that sticks just below the target burns chocolate that's still called ready" {
+test "a thermometer that sticks just below the target doesn't burn a ready batch" {
   var kitchen = Kitchen()
   kitchen.run(3600)
-  for _ in 0..7200 { kitchen.vat.tick(kitchen.controller.tick(31.4)) }
-  expect kitchen.vat.chocolate() > 90 and kitchen.controller.progress.is_ready()
+  for tick in 1..=7200 {
+    kitchen.vat.tick(kitchen.controller.tick(31.4))
+    expect kitchen.vat.chocolate() < 32.5
+    if tick >= 300 { expect not kitchen.controller.progress.is_ready() }
+  }
 }
 
 // NOTES.md has an open question about this.
