@@ -176,6 +176,28 @@ test "a thermometer that sticks just below the target doesn't burn a ready batch
   }
 }
 
+type BatchTick = Int where 0 <= it <= 3600
+type StuckReading = Celsius where 15 <= it < 45
+
+test "a thermometer that sticks below the target never keeps a batch going" (
+  sticks_at: BatchTick,
+  stuck: StuckReading,
+) {
+  var kitchen = Kitchen(), ticks_below = 0
+  kitchen.run(sticks_at)
+  reading = each(stuck, kitchen.controller.progress.target() - 0.1, Celsius.units(Int.min_value()))
+  for _ in 0..1000 {
+    ticks_below = if reading < kitchen.controller.progress.target() { ticks_below + 1 } else { 0 }
+    switches = kitchen.controller.tick(reading)
+
+    // The first stuck reading may be a rise, and the heater finishes its cycle.
+    if ticks_below > 310 {
+      expect not switches.heater and not switches.cooler
+      expect not kitchen.controller.progress.is_ready()
+    }
+  }
+}
+
 // NOTES.md has an open question about this.
 test "chocolate that has gone cold is warmed and called ready, without being melted again" {
   var kitchen = Kitchen()
