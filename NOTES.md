@@ -1,11 +1,13 @@
 # Notes
 
 ## Open questions
-- What should happen when the thermometer is broken for good? The spec asks only that a wild reading
-  can't overflow or push the output past its limits, so every reading is believed. One that's stuck
-  below the target takes the heater to its upper limit. If it's stuck just below, as at 31.4 °C, the
-  simulated chocolate reaches 94 °C and is still called ready. The alternative is a fault state that
-  turns the heater off.
+- Is 300 readings long enough? A working thermometer can go that long without a rise, just below the
+  holding target. That stops 9 of the 1,000 varied test batches, which get a wild reading now and
+  then. With no wild readings, one of those vats stops within a day. The default vat's longest run
+  is 116, and at 600 none of them stops. The default is 300, as asked.
+- Which is "that tick's target" when a reading ends a stage? It's taken to be the target as the
+  reading arrives, so a reading that would both finish a stage and complete a run stops the
+  controller. With the next stage's target, the end of melting would nearly always restart the run.
 - Should the ramp after manual control be steeper? At 1% a tick, coming down from full power adds
   about 2 °C. So 20 seconds at 100% and a hand-back spoil a ready batch, which then starts again. At
   5% a tick it survives, but the output is nearer to jumping.
@@ -27,15 +29,24 @@
 3. The integral stops growing while the output is at its limit.
 4. When I give control back, the output starts from my last setting and doesn't jump.
 5. Over each cycle, the heater is on for the share that was demanded at its start, to within a tick.
-6. My chocolate is melted, cooled and then held, and no stage ends before it has had its time.
+6. My chocolate is melted, cooled and then held, and no stage ends before it has had its time. A batch
+   that's abandoned hasn't finished its stage, so it never goes on to the next.
 7. Every tick takes a bounded amount of work, and allocates nothing.
+8. The controller stops exactly when a full run of stuck readings has come, and stays stopped until
+   I give control back.
+9. While it's stopped, the cooler is off, nothing is ready, and the output is at my lower limit
+   unless the operator sets it.
 
 ## Other rules
 - The integral may move away from a limit that the output is at. Otherwise a controller with only
   an integral gain couldn't leave its lower limit on a small error.
-- The stages and the cooler go by the readings, even while the operator has the heater.
+- The stages and the cooler go by the readings, even while the operator has the heater, unless the
+  controller is stopped.
 - The output starts at its lower limit, and the integral goes back there when the cooler shuts off,
-  even if the operator has the heater or the output is at that limit.
+  even if the operator has the heater or the output is at that limit. So a stop while cooling clears
+  the integral, and any other stop keeps it.
+- The reading on the tick that a ramp ends doesn't count toward a stop. The next one can, and it's
+  compared with the reading before it, whoever had the heater then.
 - The derivative follows the reading and not the error, is smoothed, and is at most 100% either way.
 - When control comes back, the integral moves toward the operator's output only as far as the three
   terms need to add up to it. If that output is at a limit, the integral stays as it was.

@@ -15,6 +15,11 @@ fn main() {
     switches = controller.tick(vat.reading())
     vat.tick(switches)  // switches.heater and switches.cooler
 
+    if controller.is_stopped {
+      Console.print("stopped: check the thermometer")
+      return
+    }
+
     if controller.progress.is_ready() {
       Console.print("ready after {second / 60} minutes, at {vat.chocolate()} C")
       return
@@ -30,11 +35,12 @@ The demo charts a whole batch, in which an operator steps in:
 ## Using it
 | Call | What it does |
 |-|-|
-| `Controller(recipe, tuning, cycle_ticks)` | Each is optional. The defaults are dark chocolate, gains for the simulated vat, and a cycle of 10 ticks. |
+| `Controller(recipe, tuning, cycle_ticks, stop_ticks)` | Each is optional. The defaults are dark chocolate, gains for the simulated vat, a cycle of 10 ticks, and a stop after 300 stuck readings. |
 | `tick(reading)` | Takes any reading in °C, and returns both relays' settings. Keep calling it under manual control. |
 | `take_over(percent)` | Holds the heater's share at that setting, from the next cycle. It fails if that's outside the limits. |
-| `give_back()` | Returns to automatic. The output starts at the operator's, and moves by at most `handover_step` (1%) a tick until it meets the controller's. |
+| `give_back()` | Returns to automatic, and ends any stop. The output starts at the operator's, and moves by at most `handover_step` (1%) a tick until it meets the controller's. |
 | `progress.stage`, `progress.is_ready()`, `pid.output`, `pid.mode` | Say how the batch is going. |
+| `is_stopped` | Says whether the controller has stopped because the thermometer seems stuck. |
 
 A `Percent` is from 0 to 100, and `Percent(n)` panics on anything else, before `take_over` can refuse
 it. So check an operator's number with `Percent.of(n)`, which returns none if it's out of range.
@@ -42,7 +48,8 @@ it. So check an operator's number with `Percent.of(n)`, which returns none if it
 For milk chocolate, pass `Recipe { melt: 45, cool: 26, hold: 29.5, spoils_above: 32 }`. To cap the
 heater, pass `Tuning { high: 80 }`. Temperatures, percents and gains are written as decimals and
 stored as integers, so a sensor's thousandths of a degree are `Celsius.units(n)`. Gains and times
-count ticks, and the defaults assume one a second. `Pid`, `Relay` and `Progress` also work alone.
+count ticks, and the defaults assume one a second. `Pid`, `Relay`, `Progress` and `Watchdog` also
+work alone.
 
 **The stages.** It melts at 45 °C, cools to 27 °C and holds at 31.5 °C. Melting and cooling each end
 after 120 readings in a row within 0.5 °C of the target, and the same run while holding makes the
@@ -54,8 +61,22 @@ worth of steps at once: up to 10% by default, and the whole ramp with a cycle of
 step has a cost too. Ramping down from full power at 1% a tick warms the simulated chocolate by
 about 2 °C, which can spoil a batch that's being held.
 
-Every reading is believed, so a real vat needs its own thermal cutout in case the thermometer fails.
-One that sticks just below the target burns the chocolate, while `is_ready()` stays true.
+**A stuck thermometer.** A reading counts toward a stop if it's below the target, is no higher than
+the reading before it, and arrives while control is fully automatic: not manual, and not ramping
+back. The very first reading can count. One that doesn't count restarts the run, but a change of
+stage doesn't. The 300th in a row (`stop_ticks`, 1 or more) stops the controller on that tick.
+
+A stop is as if the operator had taken over at the lower limit, so the heater finishes the cycle
+that it's in. The batch goes back to the start of melting, the cooler goes off, and nothing is
+ready. Until `give_back()`, no reading counts toward a stage, and the operator may set the heater.
+
+**A real vat still needs its own thermal cutout,** because readings can't prove that a thermometer
+is broken:
+- The rule misses a reading that's stuck at or above the target, and one that's wrong but flickers.
+  Either can be called ready, and one that flickers below the target can burn the chocolate.
+- A lower limit above 0% keeps heating while the controller is stopped.
+- A working thermometer can stop it too, by sitting just below the target. The default vat never
+  does, but 9 of the 1,000 varied test batches do. They all finish with `stop_ticks: 600`.
 
 ## What's proved
 For every reading and target that 64 bits can hold, and every tuning and recipe, these hold of a
@@ -67,9 +88,9 @@ For every reading and target that 64 bits can hold, and every tuning and recipe,
   follows every reading, under manual control too. A `Controller` aims at its current stage's
   target.
 - **Windup.** On a tick whose output is at a limit, the integral doesn't move toward that limit,
-  with one exception: as cooling ends, a `Controller` sets it back to the lower limit, even if the
-  output is there. With the same exception, it doesn't move the way that an unfinished ramp is
-  going.
+  with one exception: as cooling ends or is abandoned, a `Controller` sets it back to the lower
+  limit, even if the output is there. With the same exception, it doesn't move the way that an
+  unfinished ramp is going.
 - **Handing back.** The operator's output holds until control is given back, and the first output
   after that is the same. On that tick the integral moves toward it, as far as the three terms need,
   unless it's at a limit. The output then ramps up or down by a whole `handover_step` a tick, or by
@@ -78,12 +99,12 @@ For every reading and target that 64 bits can hold, and every tuning and recipe,
 - **The relay.** Over each cycle, the heater's on-time is less than one tick from the demand at its
   start, whatever the readings or the operator do meanwhile. It comes in one piece at the start, and
   what rounding leaves over is carried to the next cycle.
-- **The stages.** Each reading counts once, whatever the operator does. No stage is skipped, and
-  each ends at its first full run of readings, and no sooner. The cooler is on exactly while
-  cooling.
+- **The stages.** Each reading counts once, whatever the operator does, unless the controller is
+  stopped. No stage is skipped. Each ends at its first full run of readings, and no sooner, unless a
+  stop abandons the batch. The cooler is on exactly while cooling.
 - **Readiness.** Chocolate is called ready only after a full run of readings at each of the three
-  temperatures in turn, with no overheating run since it cooled. Readings that keep to the recipe do
-  make it ready.
+  temperatures in turn, with no overheating run since it cooled. All of those come after any stop.
+  Readings that keep to the recipe do make it ready, unless they stop the controller.
 - **Work.** A tick always ends, and allocates nothing.
 
 The proofs stop at the readings. They don't say that the chocolate is at the temperature that was
@@ -97,7 +118,8 @@ moves away from it, or that a noisy thermometer throws from side to side.
   numbers given above.
 - That a tick's work is constant. It has no loops. test/thousand_batches.stet times 1,000 batches of
   5,000 ticks, in varied vats and with wild readings mixed in, which take about 0.15 s.
-  test/largest_settings.stet times a batch whose cycle and stages are each a million ticks long.
+  test/largest_settings.stet times a batch whose cycle, stages and wait for a stop are each a
+  million ticks long.
 
 ## What's checked at run time
 A setting's range, such as `low <= high`, is checked where you build it, and panics if it's wrong.

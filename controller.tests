@@ -172,7 +172,9 @@ test "a thermometer that sticks just below the target doesn't burn a ready batch
   for tick in 1..=7200 {
     kitchen.vat.tick(kitchen.controller.tick(31.4))
     expect kitchen.vat.chocolate() < 32.5
-    if tick >= 300 { expect not kitchen.controller.progress.is_ready() }
+    if tick >= 300 {
+      expect kitchen.controller.is_stopped and not kitchen.controller.progress.is_ready()
+    }
   }
 }
 
@@ -192,10 +194,85 @@ test "a thermometer that sticks below the target never keeps a batch going" (
 
     // The first stuck reading may be a rise, and the heater finishes its cycle.
     if ticks_below > 310 {
+      expect kitchen.controller.is_stopped
       expect not switches.heater and not switches.cooler
       expect not kitchen.controller.progress.is_ready()
     }
   }
+}
+
+test "the 300th stuck reading stops the controller, until control is given back" {
+  var controller = Controller()
+  controller.feed(20, 299)
+  expect not controller.is_stopped and controller.pid.output == 100
+  controller.feed(20, 1)
+  expect controller.is_stopped and controller.pid.mode == :manual and controller.pid.output == 0
+
+  controller.feed(45, 500)
+  expect controller.is_stopped and controller.pid.output == 0
+  expect controller.progress.stage == :melting
+  controller.take_over(30)
+  expect controller.is_stopped
+
+  controller.give_back()
+  expect not controller.is_stopped
+  controller.feed(45, 1)
+  expect controller.pid.output == 30
+  controller.feed(45, 118)
+  expect controller.progress.stage == :melting
+  controller.feed(45, 1)
+  expect controller.progress.stage == :cooling
+}
+
+test "the smallest rise restarts the run toward a stop" {
+  var controller = Controller()
+  controller.feed(20, 299)
+  controller.feed(20.001, 300)
+  expect not controller.is_stopped
+  controller.feed(20.001, 1)
+  expect controller.is_stopped
+}
+
+test "readings above the target, or under manual control, never stop it" {
+  var too_warm = Controller(), by_hand = Controller()
+  too_warm.feed(46, 1000)
+  by_hand.take_over(100)
+  by_hand.feed(20, 1000)
+  expect not too_warm.is_stopped and not by_hand.is_stopped
+}
+
+test "a stop lets the heater finish its cycle, and then holds it at the lower limit" {
+  var controller = Controller(tuning: Tuning { low: 25 }, cycle_ticks: 8), drawing = ""
+  for tick in 1..=328 {
+    drawing.add(if controller.tick(20).heater { "#" } else { "." })
+    expect controller.is_stopped == (tick >= 300)
+    expect controller.pid.output == if tick >= 300 { 25 } else { 100 }
+  }
+
+  expect drawing == "#".repeat(304) + "##......".repeat(3)
+}
+
+test "a stop turns the cooler off and abandons the batch, on the same tick" {
+  var controller = Controller()
+  controller.feed(45, 120)
+  controller.feed(26, 298)
+  expect controller.tick(26).cooler and controller.progress.stage == :cooling
+  expect not controller.tick(26).cooler
+  expect controller.is_stopped and controller.progress == Progress()
+}
+
+test "an undisturbed batch never stops in a whole day, and keeps its timing" {
+  var kitchen = Kitchen(), total_output = 0
+  for tick in 1..=86_400 {
+    kitchen.tick()
+    total_output += kitchen.controller.pid.output.units
+    stage = if tick < 801 { Stage.melting } else if tick < 1470 { :cooling } else { :holding }
+    expect kitchen.stage() == stage and not kitchen.controller.is_stopped
+    expect kitchen.controller.progress.is_ready() == (tick >= 1795)
+  }
+
+  // This pins every tick's output, and not just the stages.
+  expect total_output == 105_858_449
 }
 
 // NOTES.md has an open question about this.
@@ -283,5 +360,5 @@ test "the defaults are the ones that the README gives" {
   }
 
   expect controller.heater.cycle_ticks == 10 and controller.pid.tuning.handover_step == 1
-  expect controller.pid.output == 0
+  expect controller.pid.output == 0 and controller.watchdog.stop_ticks == 300
 }

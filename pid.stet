@@ -74,6 +74,14 @@ pub fn Pid.take_over(edit self, output: Percent) fails OutsideLimits {
   @output = output
 }
 
+// Takes over at the lower limit, which can't be refused.
+pub fn Pid.take_over_at_low(edit self) {
+  claim @is_taken_over(old self, @tuning.low)
+
+  @mode = :manual
+  @output = @tuning.low
+}
+
 // Ends manual control. It does nothing if the operator doesn't have control.
 pub fn Pid.give_back(edit self) {
   claim @is_given_back(old self)
@@ -208,6 +216,10 @@ pub spec fn Pid.is_taken_over(self, before: Pid, output: Percent) -> Bool {
 // Whether this is `before`, with any manual control ended and nothing else changed.
 pub spec fn Pid.is_given_back(self, before: Pid) -> Bool {
   self == Pid { ..before, mode: if before.mode == :manual { :handed_back } else { before.mode } }
+}
+
+pub spec fn Pid.taken_over_at_low(self) -> Pid {
+  Pid { ..self, mode: :manual, output: @tuning.low }
 }
 
 pub spec fn Pid.without_integral(self) -> Pid { Pid { ..self, integral: billionths(@tuning.low) } }

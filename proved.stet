@@ -155,8 +155,9 @@ pub proof fn every_recipe_tempers(recipe: Recipe, reading: Celsius) {
 }
 
 // Runs a new controller through any readings, with any meddling by the operator. Returns how many
-// ticks had passed when melting last ended, and when cooling did.
-pub fn run_batch(edit controller: Controller, events: [Event]) -> (Int, Int) {
+// ticks had passed when melting last ended, when cooling did, and when it was last in a stop. Each
+// is 0 if that never happened.
+pub fn run_batch(edit controller: Controller, events: [Event]) -> (Int, Int, Int) {
   require controller.progress == Progress(controller.progress.recipe)
 
   spec recipe = old controller.progress.recipe
@@ -175,13 +176,17 @@ pub fn run_batch(edit controller: Controller, events: [Event]) -> (Int, Int) {
   // Nor if it has been overheated since it cooled.
   claim if controller.progress.is_ready() { not has_spoiled(recipe, events, result.1, events.size) }
 
-  // And readings that keep to the recipe do make it ready, whatever the operator does.
-  claim if is_by_the_book(recipe, events) { controller.progress.is_ready() }
+  // Nothing from before a stop, or during one, counts toward that melting.
+  claim if controller.progress.stage != :melting { result.2 + recipe.dwell_ticks <= result.0 }
 
-  var melted_at = 0, cooled_at = 0
+  // And readings that keep to the recipe do make it ready, whatever the operator does, unless they
+  // stop the controller.
+  claim if is_by_the_book(recipe, events) and result.2 == 0 { controller.progress.is_ready() }
+
+  var melted_at = 0, cooled_at = 0, stopped_at = 0
   for done, event in events {
     invariant controller.progress.recipe == recipe
-    invariant if is_by_the_book(recipe, events) {
+    invariant if is_by_the_book(recipe, events) and stopped_at == 0 {
       (stage, began) = scheduled_stage(recipe, done)
       controller.progress.stage == stage
         and controller.progress.ticks_on_target == min(done - began, recipe.dwell_ticks)
@@ -189,7 +194,7 @@ pub fn run_batch(edit controller: Controller, events: [Event]) -> (Int, Int) {
 
     invariant controller.progress.ticks_on_target
       <= done - match controller.progress.stage {
-        :melting => 0
+        :melting => stopped_at
         :cooling => melted_at
         :holding => cooled_at
       }
@@ -201,6 +206,7 @@ pub fn run_batch(edit controller: Controller, events: [Event]) -> (Int, Int) {
     // Each stage that's over had its full run.
     invariant if controller.progress.stage != :melting {
       has_dwelt(recipe, :melting, events, melted_at)
+        and stopped_at + recipe.dwell_ticks <= melted_at
     }
 
     invariant if controller.progress.stage == :holding {
@@ -217,13 +223,15 @@ pub fn run_batch(edit controller: Controller, events: [Event]) -> (Int, Int) {
 
     before = controller.progress.stage
     _ = apply(edit controller, event)
-    if controller.progress.stage != before {
+    if controller.is_stopped {
+      stopped_at = done + 1
+    } else if controller.progress.stage != before {
       if before == :melting { melted_at = done + 1 }
       if before == :cooling { cooled_at = done + 1 }
     }
   }
 
-  (melted_at, cooled_at)
+  (melted_at, cooled_at, stopped_at)
 }
 
 // Whether the readings give each stage its full run in turn, and then stay on target.

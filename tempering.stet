@@ -10,6 +10,7 @@ import ./relay
 import ./stages
 import ./units
 import ./vat
+import ./watchdog
 
 pub type Celsius = units.Celsius
 pub type Percent = units.Percent
@@ -30,6 +31,9 @@ pub type Stage = stages.Stage
 pub type RecipeCelsius = stages.RecipeCelsius
 pub type Recipe = stages.Recipe
 pub type Progress = stages.Progress
+
+pub type StopTicks = watchdog.StopTicks
+pub type Watchdog = watchdog.Watchdog
 
 pub type VatCelsius = vat.VatCelsius
 pub type VatSetup = vat.VatSetup

@@ -1,5 +1,5 @@
-// Runs a batch whose gains, cycle and stages are all huge. A tick whose work grew with a setting,
-// or with how long a stage had lasted, would take hours over it.
+// Runs a batch whose gains, cycle, stages and wait for a stop are all huge. A tick whose work grew
+// with a setting, or with how long a stage had lasted, would take hours over it.
 import tempering { Celsius, Controller, Recipe, Stage, Tuning }
 
 const million = 1_000_000
@@ -33,7 +33,7 @@ fn main() -> u8 {
 
 fn fault() -> Text? {
   started = Clock.monotonic()
-  var controller = Controller(recipe, tuning, million)
+  var controller = Controller(recipe, tuning, million, million)
   for (stage, reading) in stages {
     for tick in 0..million {
       if controller.progress.stage != stage { return "{stage} isn't the stage at its tick {tick}" }
@@ -52,5 +52,17 @@ fn fault() -> Text? {
   }
 
   if controller.progress.stage != Stage.melting { return "the overheated batch didn't restart" }
+
+  // The thermometer then sticks.
+  for tick in 0..million {
+    if controller.is_stopped { return "it stopped early, at tick {tick}" }
+    if tick % 1000 == 0 and Clock.monotonic() - started > time_allowed {
+      return "it ran out of time while stuck, at tick {tick}"
+    }
+
+    _ = controller.tick(20)
+  }
+
+  if not controller.is_stopped { return "the stuck thermometer didn't stop it" }
   none
 }
