@@ -105,6 +105,9 @@ For every reading and target that 64 bits can hold, and every tuning and recipe,
 - **Readiness.** Chocolate is called ready only after a full run of readings at each of the three
   temperatures in turn, with no overheating run since it cooled. All of those come after any stop.
   Readings that keep to the recipe do make it ready, unless they stop the controller.
+- **Stops.** A `Controller` stops exactly when a full run of readings has counted toward a stop, and
+  stays stopped until control is given back. Meanwhile the cooler is off, nothing is ready, and the
+  output is at the lower limit unless the operator sets it.
 - **Work.** A tick always ends, and allocates nothing.
 
 The proofs stop at the readings. They don't say that the chocolate is at the temperature that was

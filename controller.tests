@@ -261,6 +261,77 @@ test "a stop turns the cooler off and abandons the batch, on the same tick" {
   expect controller.is_stopped and controller.progress == Progress()
 }
 
+test "the run can be any length from 1, and a reading at the target doesn't count" {
+  stop_ticks = each(1, 2, 1000)
+  var stuck = Controller(stop_ticks: stop_ticks), at_target = Controller(stop_ticks: stop_ticks)
+  stuck.feed(44, stop_ticks - 1)
+  expect not stuck.is_stopped
+  stuck.feed(44, 1)
+  expect stuck.is_stopped
+
+  at_target.feed(45, 120)
+  expect not at_target.is_stopped
+}
+
+test "a change of stage doesn't restart the run toward a stop" {
+  var controller = Controller()
+  controller.feed(44.9, 120)
+  controller.feed(26.9, 120)
+  controller.feed(26.8, 59)
+  expect controller.progress.stage == :holding and not controller.is_stopped
+  controller.feed(26.8, 1)
+  expect controller.is_stopped
+}
+
+// NOTES.md has an open question about this.
+test "a reading that stops the controller doesn't also finish its stage" {
+  var melting = Controller(stop_ticks: 120), cooling = Controller(stop_ticks: 120)
+  melting.feed(44.9, 119)
+  expect not melting.tick(44.9).cooler
+  expect melting.is_stopped and melting.progress == Progress()
+
+  cooling.feed(45, 120)
+  cooling.feed(26.9, 120)
+  expect cooling.is_stopped and cooling.progress == Progress()
+}
+
+test "a thermometer that's still stuck stops it again, a full run after the ramp ends" {
+  var controller = Controller(tuning: Tuning { handover_step: 0.25 })
+  controller.feed(20, 300)
+  controller.give_back()
+  controller.feed(20, 400)
+  expect controller.pid.mode == :catching_up
+  controller.feed(20, 1)
+  expect controller.pid.mode == :automatic
+
+  controller.feed(20, 299)
+  expect not controller.is_stopped
+  controller.feed(20, 1)
+  expect controller.is_stopped
+}
+
+test "a call that changes nothing doesn't put off a stop, or end one" {
+  var controller = Controller(tuning: Tuning { high: 80 })
+  controller.feed(20, 299)
+  controller.give_back()
+  expect controller.take_over(90) fails OutsideLimits { .. }
+  controller.feed(20, 1)
+  expect controller.take_over(90) fails OutsideLimits { .. }
+  expect controller.is_stopped and controller.pid.output == 0
+}
+
+test "the stop misses a reading that's stuck at the target, or wrong but flickering" {
+  (even, odd) = each<(Celsius, Celsius)>((31.5, 31.5), (31.39, 31.4))
+  var kitchen = Kitchen()
+  kitchen.run(3600)
+  for tick in 0..7200 {
+    kitchen.vat.tick(kitchen.controller.tick(if tick % 2 == 0 { even } else { odd }))
+  }
+
+  expect not kitchen.controller.is_stopped and kitchen.controller.progress.is_ready()
+  if even != odd { expect kitchen.vat.chocolate() > 90 }
+}
+
 test "an undisturbed batch never stops in a whole day, and keeps its timing" {
   var kitchen = Kitchen(), total_output = 0
   for tick in 1..=86_400 {

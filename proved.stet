@@ -3,7 +3,7 @@
 must not panic
 
 import ./controller { Controller }
-import ./pid { OutsideLimits }
+import ./pid { Mode, OutsideLimits }
 import ./relay { Relay, is_within_a_tick }
 import ./stages { Progress, Recipe, Stage }
 import ./units { Celsius, Percent, Switches }
@@ -65,13 +65,16 @@ pub fn run_cycle(edit controller: Controller, events: [Event]) -> (Percent, Int)
 }
 
 fn apply(edit controller: Controller, event: Event) -> Switches {
-  match event.operator {
+  operate(edit controller, event.operator)
+  controller.tick(event.reading)
+}
+
+fn operate(edit controller: Controller, action: Action) {
+  match action {
     :nothing => {}
     :take_over(output) => controller.take_over(output) catch OutsideLimits(_) {}
     :give_back => controller.give_back()
   }
-
-  controller.tick(event.reading)
 }
 
 // The operator holds an output through any readings, and gives control back. Returns the outputs of
@@ -101,6 +104,88 @@ pub fn hand_back(
   first = controller.pid.output
   _ = controller.tick(after.1)
   (first, controller.pid.output)
+}
+
+// A reading, the one before it, and what the controller was doing as it arrived.
+pub data Arrival { reading: Celsius, previous: Celsius?, stage: Stage, mode: Mode }
+
+// Runs a controller until it stops, with any meddling by the operator. Returns what each tick saw.
+pub fn run_until_stopped(edit controller: Controller, events: [Event]) -> List<Arrival> {
+  require not controller.is_stopped and controller.watchdog.ticks_stuck == 0
+
+  spec recipe = old controller.progress.recipe
+  spec needed = old controller.watchdog.stop_ticks
+
+  // It stops only after a full run of stuck readings, and does so at the first one.
+  claim controller.is_stopped == has_stuck(recipe, result, needed, result.size)
+  claim every end in 0..result.size { not has_stuck(recipe, result, needed, end) }
+  claim controller.is_stopped or result.size == events.size
+
+  // The output is then at its lower limit. This law applies again once control is given back.
+  claim if controller.is_stopped {
+    controller.pid.output == controller.pid.tuning.low and controller.watchdog.ticks_stuck == 0
+  }
+
+  var arrivals = List<Arrival>(), previous = controller.watchdog.last_reading
+  for done, event in events {
+    invariant arrivals.size == done and not controller.is_stopped
+    invariant controller.progress.recipe == recipe and controller.watchdog.stop_ticks == needed
+    invariant controller.watchdog.last_reading == previous
+    invariant controller.watchdog.ticks_stuck <= done
+    invariant every i in done - controller.watchdog.ticks_stuck..done {
+      seems_stuck(recipe, arrivals[i])
+    }
+
+    invariant controller.watchdog.ticks_stuck == done
+      or not seems_stuck(recipe, arrivals[done - controller.watchdog.ticks_stuck - 1])
+
+    invariant every end in 0..=done { not has_stuck(recipe, arrivals, needed, end) }
+
+    operate(edit controller, event.operator)
+    (stage, mode) = (controller.progress.stage, controller.pid.mode)
+    arrivals.push(Arrival { reading: event.reading, previous, stage, mode })
+    previous = event.reading
+    _ = controller.tick(event.reading)
+    if controller.is_stopped { return arrivals }
+  }
+
+  arrivals
+}
+
+// Whether the readings just before `end` make a full run toward a stop.
+spec fn has_stuck(recipe: Recipe, arrivals: [Arrival], needed: Int, end: Int) -> Bool {
+  0 <= needed <= end <= arrivals.size
+    and every i in end - needed..end { seems_stuck(recipe, arrivals[i]) }
+}
+
+spec fn seems_stuck(recipe: Recipe, arrival: Arrival) -> Bool {
+  arrival.reading < recipe.aim(arrival.stage)
+    and arrival.reading <= (arrival.previous else arrival.reading)
+    and arrival.mode == :automatic
+}
+
+// Runs a stopped controller through any readings, with an operator who doesn't give control back.
+// Returns whether the cooler ever ran, or the chocolate was ever called ready.
+pub fn run_while_stopped(edit controller: Controller, events: [Event]) -> Bool {
+  require controller.is_stopped and events.all(event => event.operator != :give_back)
+
+  claim controller.is_stopped and not result
+
+  // Only the operator moves the output.
+  claim controller.pid.output == old controller.pid.output
+    or any event in events { event.operator == :take_over(controller.pid.output) }
+
+  var has_carried_on = false
+  for done, event in events {
+    invariant controller.is_stopped and not has_carried_on
+    invariant controller.pid.output == old controller.pid.output
+      or any i in 0..done { events[i].operator == :take_over(controller.pid.output) }
+
+    switches = apply(edit controller, event)
+    if switches.cooler or controller.progress.is_ready() { has_carried_on = true }
+  }
+
+  has_carried_on
 }
 
 // Feeds a new stage its readings until it ends. Returns how many that took, or none if it goes on.
