@@ -346,21 +346,15 @@ test "an undisturbed batch never stops in a whole day, and keeps its timing" {
   expect total_output == 105_858_449
 }
 
-// NOTES.md has an open question about this.
-test "chocolate that has gone cold is warmed and called ready, without being melted again" {
+test "chocolate that has set is melted and cooled again before it's called ready" {
   var kitchen = Kitchen()
   kitchen.run(3600)
   kitchen.controller.take_over(0)
   kitchen.run(7200)
-  expect kitchen.is_near(20, 0.5)
+  expect kitchen.is_near(20, 0.5) and kitchen.stage() == :melting
 
   kitchen.controller.give_back()
-  for _ in 0..3600 {
-    kitchen.tick()
-    expect kitchen.stage() == :holding
-  }
-
-  expect kitchen.controller.progress.is_ready()
+  kitchen.expect_good_batch(1900)
 }
 
 type Operator = absent | in_control | meddling
