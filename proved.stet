@@ -233,10 +233,13 @@ pub fn run_stage(edit progress: Progress, readings: [Celsius]) -> Int? {
   none
 }
 
-// No recipe can put the temperatures out of order, or call chocolate spoiled while it's on target.
+// No recipe can put the temperatures out of order, or call chocolate spoiled or set while it's on
+// target.
 pub proof fn every_recipe_tempers(recipe: Recipe, reading: Celsius) {
   claim recipe.aim(:cooling) < recipe.aim(:holding) < recipe.aim(:melting)
-  claim if recipe.is_on_target(:holding, reading) { reading <= recipe.spoils_above }
+  claim if recipe.is_on_target(:holding, reading) {
+    reading <= recipe.spoils_above and not recipe.is_too_cold(reading)
+  }
 }
 
 // Runs a new controller through any readings, with any meddling by the operator. Returns how many
@@ -261,7 +264,10 @@ pub fn run_batch(edit controller: Controller, events: [Event]) -> (Int, Int, Int
   // Nor if it has been overheated since it cooled.
   claim if controller.progress.is_ready() { not has_spoiled(recipe, events, result.1, events.size) }
 
-  // Nothing from before a stop, or during one, counts toward that melting.
+  // Nor if it has been too cold for a whole dwell since then.
+  claim if controller.progress.is_ready() { not has_set(recipe, events, result.1, events.size) }
+
+  // Nothing from before a stop, or during one, counts toward melting.
   claim if controller.progress.stage != :melting { result.2 + recipe.dwell_ticks <= result.0 }
 
   // And readings that keep to the recipe do make it ready, whatever the operator does, unless they
@@ -343,6 +349,13 @@ spec fn has_dwelt(recipe: Recipe, stage: Stage, events: [Event], end: Int) -> Bo
 spec fn has_spoiled(recipe: Recipe, events: [Event], from: Int, to: Int) -> Bool {
   0 <= from and to <= events.size and any end in from + recipe.spoil_ticks..=to {
     every i in end - recipe.spoil_ticks..end { events[i].reading > recipe.spoils_above }
+  }
+}
+
+// Whether the readings between these two times include a full run that's too cold.
+spec fn has_set(recipe: Recipe, events: [Event], from: Int, to: Int) -> Bool {
+  0 <= from and to <= events.size and any end in from + recipe.dwell_ticks..=to {
+    every i in end - recipe.dwell_ticks..end { recipe.is_too_cold(events[i].reading) }
   }
 }
 

@@ -20,6 +20,10 @@ pub data Recipe {
   // cooling formed have melted. The batch then starts again.
   spoil_ticks: Int where it >= 1 = 10,
   spoils_above: RecipeCelsius = 34,
+
+  // While holding, a reading is too cold if it's more than this below the lowest that cooling
+  // accepts. A dwell's worth in a row mean that the chocolate has set, and the batch starts again.
+  cold_margin: RecipeCelsius = 2,
 } where cool < hold < melt and hold + tolerance <= spoils_above
 
 pub fn Recipe.target(self, stage: Stage) -> RecipeCelsius {
@@ -118,4 +122,8 @@ pub spec fn Recipe.aim(self, stage: Stage) -> Celsius {
 
 pub spec fn Recipe.is_on_target(self, stage: Stage, reading: Celsius) -> Bool {
   -@tolerance <= reading - @aim(stage) <= @tolerance
+}
+
+pub spec fn Recipe.is_too_cold(self, reading: Celsius) -> Bool {
+  (@cool - @tolerance) - reading > @cold_margin
 }
