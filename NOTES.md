@@ -18,8 +18,6 @@
   can put the controller's own output at that limit too. The two have then met, so the ramp ends,
   and the output can go 100, 100, 0 or 0, 0, 100. That's kept, since a wild reading moves the output
   as far in automatic, and the simulated batch survives it.
-- Should chocolate that has gone cold be melted again? Only overheating restarts a batch. Left at
-  20 °C with the heater off, and then warmed back to 31.5 °C, it's called ready.
 - Should a stage give up? One whose target is out of reach waits forever, with no warning. Holding
   does so in a 33 °C room, since the cooler is off then.
 
@@ -36,6 +34,8 @@
    I give control back.
 9. While it's stopped, the cooler is off, nothing is ready, and the output is at my lower limit
    unless the operator sets it.
+10. Chocolate that has been too cold for a whole dwell while holding isn't called ready until it's
+    melted and cooled again.
 
 ## Other rules
 - The integral may move away from a limit that the output is at. Otherwise a controller with only
@@ -54,5 +54,6 @@
   Until then it takes whole steps, and the integral doesn't move the way that the ramp is going.
 - A cycle's on-time comes in one piece at its start. What rounding leaves over goes to later cycles.
 - One reading that's off target restarts a stage's dwell, and the wait for the chocolate to be ready.
+- The cold margin is from 0 to 100 °C, like a recipe's other temperatures.
 - The simulated thermometer reports hundredths of a degree, up to 63 ticks late. The simulated jacket
   stops warming at 100 °C.

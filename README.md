@@ -54,7 +54,9 @@ work alone.
 **The stages.** It melts at 45 °C, cools to 27 °C and holds at 31.5 °C. Melting and cooling each end
 after 120 readings in a row within 0.5 °C of the target, and the same run while holding makes the
 chocolate ready. The cooler is on for the whole cooling stage. While holding, 10 readings in a row
-above 34 °C start the batch again. A `Recipe` sets all of those numbers.
+above 34 °C start the batch again. So do 120 in a row below 24.5 °C, since the chocolate has set:
+that's a dwell's worth, more than `cold_margin` (2 °C) below the lowest reading that cooling
+accepts. A `Recipe` sets all of those numbers.
 
 **Choosing `handover_step`.** The heater takes a new share only once a cycle, so it gets a cycle's
 worth of steps at once: up to 10% by default, and the whole ramp with a cycle of 100 ticks. A small
@@ -103,8 +105,8 @@ For every reading and target that 64 bits can hold, and every tuning and recipe,
   stopped. No stage is skipped. Each ends at its first full run of readings, and no sooner, unless a
   stop abandons the batch. The cooler is on exactly while cooling.
 - **Readiness.** Chocolate is called ready only after a full run of readings at each of the three
-  temperatures in turn, with no overheating run since it cooled. All of those come after any stop.
-  Readings that keep to the recipe do make it ready, unless they stop the controller.
+  temperatures in turn, all after any stop, and with no full run that's too warm or too cold since
+  it cooled. Readings that keep to the recipe do make it ready, unless they stop the controller.
 - **Stops.** A `Controller` stops exactly when a full run of readings has counted toward a stop, and
   stays stopped until control is given back. Meanwhile the cooler is off, nothing is ready, and the
   output is at the lower limit unless the operator sets it.

@@ -354,7 +354,26 @@ test "chocolate that has set is melted and cooled again before it's called ready
   expect kitchen.is_near(20, 0.5) and kitchen.stage() == :melting
 
   kitchen.controller.give_back()
-  kitchen.expect_good_batch(1900)
+  var after_an_hour = copy kitchen
+  after_an_hour.expect_good_batch(3600)
+
+  kitchen.run(1900)
+  expect kitchen.controller.progress.is_ready() and not kitchen.controller.is_stopped
+}
+
+test "a dwell of readings below 24.5 starts the batch again, whoever has the heater" {
+  var controller = Controller()
+  if each(false, true) { controller.take_over(60) }
+  controller.feed(45, 120)
+  controller.feed(27, 120)
+  expect controller.progress.stage == :holding
+
+  controller.feed(24.499, 119)
+  controller.feed(24.5, 1)
+  controller.feed(24.499, 119)
+  expect controller.progress.stage == :holding
+  controller.feed(24.499, 1)
+  expect controller.progress.stage == :melting and not controller.is_stopped
 }
 
 type Operator = absent | in_control | meddling
@@ -422,6 +441,7 @@ test "the defaults are the ones that the README gives" {
     tolerance: 0.5,
     spoil_ticks: 10,
     spoils_above: 34,
+    cold_margin: 2,
   }
 
   expect controller.heater.cycle_ticks == 10 and controller.pid.tuning.handover_step == 1

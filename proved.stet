@@ -188,42 +188,42 @@ pub fn run_while_stopped(edit controller: Controller, events: [Event]) -> Bool {
   has_carried_on
 }
 
+// The kinds of run that can end a stage.
+type Run = on_target | too_warm | too_cold
+
 // Feeds a new stage its readings until it ends. Returns how many that took, or none if it goes on.
 pub fn run_stage(edit progress: Progress, readings: [Celsius]) -> Int? {
   proved require progress.is_fresh()
 
   spec recipe = old progress.recipe
   spec stage = old progress.stage
-  spec needed = if stage == :holding { recipe.spoil_ticks } else { recipe.dwell_ticks }
 
   claim (result is none) == (progress.stage == stage)
 
   // It ends only after a full run of readings that count toward its end.
   claim if result is some(used) {
-    needed <= used <= readings.size
-      and every i in used - needed..used { counts_toward_end(recipe, stage, readings[i]) }
+    any run: Run { has_run(recipe, stage, run, readings, used) }
   }
 
   // And it does end at the first such run, whatever came before.
-  claim every end in needed..=readings.size {
-    if every i in end - needed..end { counts_toward_end(recipe, stage, readings[i]) } {
-      result is some(used) and used <= end
+  claim every run: Run {
+    every end in 0..=readings.size {
+      if has_run(recipe, stage, run, readings, end) { result is some(used) and used <= end }
     }
   }
 
   first_stage = progress.stage
   for done, reading in readings {
     invariant progress.stage == stage and progress.recipe == recipe
-    invariant every i in done - run_length(progress)..done {
-      counts_toward_end(recipe, stage, readings[i])
+    invariant every run: Run {
+      if ends(stage, run) {
+        is_latest_run(recipe, stage, run, readings, done, run_length(progress, run))
+      }
     }
 
-    invariant run_length(progress) == done
-      or not counts_toward_end(recipe, stage, readings[done - run_length(progress) - 1])
-
     // No run has been completed yet.
-    invariant every end in needed..=done {
-      any i in end - needed..end { not counts_toward_end(recipe, stage, readings[i]) }
+    invariant every run: Run {
+      every end in 0..=done { not has_run(recipe, stage, run, readings, end) }
     }
 
     progress.tick(reading)
@@ -304,12 +304,19 @@ pub fn run_batch(edit controller: Controller, events: [Event]) -> (Int, Int, Int
       has_dwelt(recipe, :cooling, events, cooled_at)
         and melted_at + recipe.dwell_ticks <= cooled_at
         and not has_spoiled(recipe, events, cooled_at, done)
+        and not has_set(recipe, events, cooled_at, done)
     }
 
     invariant if controller.progress.stage == :holding {
       warm_from = done - controller.progress.ticks_too_warm
       warm_from == cooled_at
         or (warm_from > cooled_at and events[warm_from - 1].reading <= recipe.spoils_above)
+    }
+
+    invariant if controller.progress.stage == :holding {
+      cold_from = done - controller.progress.ticks_too_cold
+      cold_from == cooled_at
+        or (cold_from > cooled_at and not recipe.is_too_cold(events[cold_from - 1].reading))
     }
 
     before = controller.progress.stage
@@ -359,14 +366,42 @@ spec fn has_set(recipe: Recipe, events: [Event], from: Int, to: Int) -> Bool {
   }
 }
 
-spec fn counts_toward_end(recipe: Recipe, stage: Stage, reading: Celsius) -> Bool {
-  match stage {
-    :melting => -recipe.tolerance <= reading - recipe.melt <= recipe.tolerance
-    :cooling => -recipe.tolerance <= reading - recipe.cool <= recipe.tolerance
-    :holding => reading > recipe.spoils_above
+// Whether the readings just before `end` make a full run, of a kind that ends this stage.
+spec fn has_run(recipe: Recipe, stage: Stage, run: Run, readings: [Celsius], end: Int) -> Bool {
+  needed = if run == :too_warm { recipe.spoil_ticks } else { recipe.dwell_ticks }
+  ends(stage, run)
+    and needed <= end <= readings.size
+    and every i in end - needed..end { belongs(recipe, stage, run, readings[i]) }
+}
+
+spec fn ends(stage: Stage, run: Run) -> Bool { (stage == :holding) == (run != :on_target) }
+
+spec fn belongs(recipe: Recipe, stage: Stage, run: Run, reading: Celsius) -> Bool {
+  match run {
+    :on_target => recipe.is_on_target(stage, reading)
+    :too_warm => reading > recipe.spoils_above
+    :too_cold => recipe.is_too_cold(reading)
   }
 }
 
-spec fn run_length(progress: Progress) -> Int {
-  if progress.stage == :holding { progress.ticks_too_warm } else { progress.ticks_on_target }
+// Whether exactly this many readings in a row, just before `end`, belong to the run.
+spec fn is_latest_run(
+  recipe: Recipe,
+  stage: Stage,
+  run: Run,
+  readings: [Celsius],
+  end: Int,
+  length: Int,
+) -> Bool {
+  0 <= length <= end <= readings.size
+    and every i in end - length..end { belongs(recipe, stage, run, readings[i]) }
+    and (length == end or not belongs(recipe, stage, run, readings[end - length - 1]))
+}
+
+spec fn run_length(progress: Progress, run: Run) -> Int {
+  match run {
+    :on_target => progress.ticks_on_target
+    :too_warm => progress.ticks_too_warm
+    :too_cold => progress.ticks_too_cold
+  }
 }

@@ -41,8 +41,10 @@ pub type Progress {
   // Each counts this stage's latest readings in a row.
   pub readonly ticks_on_target: Int where it >= 0 = 0,
   pub readonly ticks_too_warm: Int where it >= 0 = 0,
+  pub readonly ticks_too_cold: Int where it >= 0 = 0,
 }
   claim @ticks_on_target <= @recipe.dwell_ticks and @ticks_too_warm < @recipe.spoil_ticks
+  claim @ticks_too_cold < @recipe.dwell_ticks
 
 pub fn Progress.new(recipe: Recipe = Recipe {}) -> Progress {
   claim result.recipe == recipe and result.stage == :melting and result.is_fresh()
@@ -84,26 +86,34 @@ pub fn Progress.tick(edit self, reading: Celsius) {
     :melting => if has_dwelt { self = Progress { recipe: @recipe, stage: :cooling } }
     :cooling => if has_dwelt { self = Progress { recipe: @recipe, stage: :holding } }
     :holding => {
+      sets_below = @recipe.cool - @recipe.tolerance - @recipe.cold_margin
       @ticks_too_warm = if reading > @recipe.spoils_above { @ticks_too_warm + 1 } else { 0 }
-      if @ticks_too_warm == @recipe.spoil_ticks { self = Progress { recipe: @recipe } }
+      @ticks_too_cold = if reading < sets_below { @ticks_too_cold + 1 } else { 0 }
+      if @ticks_too_warm == @recipe.spoil_ticks or @ticks_too_cold == @recipe.dwell_ticks {
+        self = Progress { recipe: @recipe }
+      }
     }
   }
 }
 
 // Whether no reading has counted toward the end of this stage.
-pub spec fn Progress.is_fresh(self) -> Bool { @ticks_on_target == 0 and @ticks_too_warm == 0 }
+pub spec fn Progress.is_fresh(self) -> Bool {
+  @ticks_on_target == 0 and @ticks_too_warm == 0 and @ticks_too_cold == 0
+}
 
 // Whether this is one reading on from `before`. The reading adds one to each run that it belongs to
-// and restarts the others, and the stage ends exactly when its run is complete.
+// and restarts the others, and the stage ends exactly when a run that ends it is complete.
 pub spec fn Progress.follows(self, before: Progress, reading: Celsius) -> Bool {
   recipe = before.recipe
   is_on_target = recipe.is_on_target(before.stage, reading)
   on_target = if is_on_target { min(before.ticks_on_target + 1, recipe.dwell_ticks) } else { 0 }
   too_warm = if reading > recipe.spoils_above { before.ticks_too_warm + 1 } else { 0 }
+  too_cold = if recipe.is_too_cold(reading) { before.ticks_too_cold + 1 } else { 0 }
+  is_lost = too_warm == recipe.spoil_ticks or too_cold == recipe.dwell_ticks
   stage = match before.stage {
     :melting => if on_target == recipe.dwell_ticks { Stage.cooling } else { :melting }
     :cooling => if on_target == recipe.dwell_ticks { :holding } else { :cooling }
-    :holding => if too_warm == recipe.spoil_ticks { :melting } else { :holding }
+    :holding => if is_lost { :melting } else { :holding }
   }
 
   @recipe == recipe
@@ -111,7 +121,8 @@ pub spec fn Progress.follows(self, before: Progress, reading: Celsius) -> Bool {
     and if stage != before.stage {
       @is_fresh()
     } else {
-      @ticks_on_target == on_target and (stage != :holding or @ticks_too_warm == too_warm)
+      @ticks_on_target == on_target
+        and (stage != :holding or (@ticks_too_warm == too_warm and @ticks_too_cold == too_cold))
     }
 }
 

@@ -1,7 +1,7 @@
 const quick = Recipe { dwell_ticks: 3, spoil_ticks: 2 }
 
-fn after(readings: [Celsius]) -> Progress {
-  var progress = Progress(quick)
+fn after(readings: [Celsius], recipe: Recipe = quick) -> Progress {
+  var progress = Progress(recipe)
   for reading in readings { progress.tick(reading) }
   progress
 }
@@ -40,4 +40,20 @@ test "chocolate stays ready only while it's on target" {
 test "overheating the chocolate starts the batch again, but a lone warm reading doesn't" {
   expect after([45, 45, 45, 27, 27, 27, 35, 34, 35]).stage == :holding
   expect after([45, 45, 45, 27, 27, 27, 35, 34.001]) == Progress(quick)
+}
+
+test "cold readings are counted apart from warm ones, and only while holding" {
+  expect after([45, 45, 45, 27, 27, 27, 20, 20, 35, 20, 20, 35]).stage == :holding
+  expect after([45, 45, 45, 27, 27, 27, 35, 20, 20, 20]) == Progress(quick)
+  expect after([45, 45, 45, 20, 20, 20, 20]).stage == :cooling
+}
+
+test "the recipe sets the cold margin, which may reach below freezing" {
+  (cool, cold_margin, lowest) =
+    each<(RecipeCelsius, RecipeCelsius, Celsius)>((27, 0, 26.5), (27, 5, 21.5), (0, 2, -2.5))
+  recipe = Recipe { ..quick, cool, cold_margin }
+  expect after([45, 45, 45, cool, cool, cool, lowest, lowest, lowest], recipe).stage == :holding
+
+  cold = lowest - 0.001
+  expect after([45, 45, 45, cool, cool, cool, cold, cold, cold], recipe) == Progress(recipe)
 }
