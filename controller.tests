@@ -118,18 +118,22 @@ fn boosted(ticks: Int, tuning: Tuning = Tuning {}) -> Kitchen {
   kitchen
 }
 
-// NOTES.md has an open question about this.
-test "the ramp down from 20 seconds at full power spoils a ready batch, unless it's steeper" {
-  var gentle = boosted(20), steep = boosted(20, Tuning { handover_step: 5 })
-  gentle.run(300)
-  expect gentle.stage() == :melting
-
+test "a ready batch survives the ramp down from 20 seconds at full power" {
+  var kitchen = boosted(20), outputs = List<Percent>()
   for _ in 0..900 {
-    steep.tick()
-    expect steep.vat.chocolate() < 33
+    kitchen.tick()
+    outputs.push(kitchen.controller.pid.output)
+    expect kitchen.stage() == :holding and kitchen.vat.chocolate() < 33
   }
 
-  expect steep.controller.progress.is_ready()
+  expect outputs[..3] == [100, 95, 90]
+  expect kitchen.controller.progress.is_ready()
+}
+
+test "a gentler ramp that's chosen on purpose is followed, even if it spoils the batch" {
+  var kitchen = boosted(20, Tuning { handover_step: 1 })
+  kitchen.run(300)
+  expect kitchen.stage() == :melting
 }
 
 test "a wild reading that ends a ramp early doesn't spoil the batch" {
