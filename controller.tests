@@ -108,11 +108,11 @@ test "chocolate that the operator overheats is tempered again" {
   kitchen.expect_good_batch(3600)
 }
 
-// A ready batch, just after the operator has had the heater at full power for this long.
-fn boosted(ticks: Int, tuning: Tuning = Tuning {}) -> Kitchen {
+// A ready batch, just after the operator has had the heater for this long.
+fn boosted(ticks: Int, tuning: Tuning = Tuning {}, output: Percent = 100) -> Kitchen {
   var kitchen = Kitchen { controller: Controller(tuning: tuning), vat: Vat() }
   kitchen.run(3600)
-  kitchen.controller.take_over(100) catch e { panic("{e}") }
+  kitchen.controller.take_over(output) catch e { panic("{e}") }
   kitchen.run(ticks)
   kitchen.controller.give_back()
   kitchen
@@ -128,6 +128,24 @@ test "a ready batch survives the ramp down from 20 seconds at full power" {
 
   expect outputs[..3] == [100, 95, 90]
   expect kitchen.controller.progress.is_ready()
+}
+
+type BriefTicks = Int where 0 <= it <= 20
+
+test "after any brief setting, the ramp costs under a degree, and doesn't spoil the batch" (
+  ticks: BriefTicks,
+  output: Percent,
+) {
+  var ramped = boosted(ticks, output: output)
+  var at_once = boosted(ticks, Tuning { handover_step: 100 }, output)
+
+  // The ramp's heat has reached the chocolate well within five minutes.
+  for _ in 0..300 {
+    ramped.tick()
+    at_once.tick()
+    expect ramped.stage() == :holding and ramped.vat.chocolate() < 33
+    expect ramped.is_near(at_once.vat.chocolate(), 1)
+  }
 }
 
 test "a gentler ramp that's chosen on purpose is followed, even if it spoils the batch" {
