@@ -3,32 +3,22 @@
 ## Open questions
 - Is 300 readings long enough? A working thermometer can go that long without a rise, just below the
   holding target. That stops 9 of the 1,000 varied test batches, which get a wild reading now and
-  then. With no wild readings, one of those vats stops within a day. The default vat's longest run
-  is 116, and at 600 none of them stops. The default is 300, as asked.
+  then. With no wild readings, one of those vats stops within a day. At 600, none of those does.
+  Undisturbed, the default vat's longest run is 116, but about 1 in 10,000 brief manual settings
+  leads to a stop there too, such as 15 seconds at 7.14%. The default is 300, as asked.
 - Which is "that tick's target" when a reading ends a stage? It's taken to be the target as the
   reading arrives, so a reading that would both finish a stage and complete a run stops the
   controller. With the next stage's target, the end of melting would nearly always restart the run.
-- Should the ramp after manual control be steeper? At 1% a tick, coming down from full power adds
-  about 2 °C. So 20 seconds at 100% and a hand-back spoil a ready batch, which then starts again. At
-  5% a tick it survives, but the output is nearer to jumping.
-- Does "without a jump" cover the heater's share from one cycle to the next? It's taken to be about
-  the output, tick by tick. The heater gets a cycle's steps at once: up to 10% by default, and 0% to
-  100% with a cycle of 100 ticks. One step a cycle would be smooth, but would overheat more.
-- Should a ramp outlast one wild reading? After a hand-back at or next to a limit, a wild reading
-  can put the controller's own output at that limit too. The two have then met, so the ramp ends,
-  and the output can go 100, 100, 0 or 0, 0, 100. That's kept, since a wild reading moves the output
-  as far in automatic, and the simulated batch survives it.
-- Should a stage give up? One whose target is out of reach waits forever, with no warning. Holding
-  does so in a 33 °C room, since the cooler is off then.
 
 ## Rules that must always hold
 1. The heater is never asked for more or less than the limits that I set.
 2. No reading, however wild, crashes the controller or overflows its arithmetic.
 3. The integral stops growing while the output is at its limit.
-4. When I give control back, the output starts from my last setting and doesn't jump.
+4. When I give control back, the output starts from my last setting and doesn't jump. That's about
+   the output from tick to tick, and not the heater's share from cycle to cycle.
 5. Over each cycle, the heater is on for the share that was demanded at its start, to within a tick.
-6. My chocolate is melted, cooled and then held, and no stage ends before it has had its time. A batch
-   that's abandoned hasn't finished its stage, so it never goes on to the next.
+6. My chocolate is melted, cooled and then held, and no stage ends before it has had its time. A
+   batch that's abandoned hasn't finished its stage, so it never goes on to the next.
 7. Every tick takes a bounded amount of work, and allocates nothing.
 8. The controller stops exactly when a full run of stuck readings has come, and stays stopped until
    I give control back.
@@ -52,6 +42,9 @@
   terms need to add up to it. If that output is at a limit, the integral stays as it was.
 - The ramp after manual control ends on the first tick that it meets the controller's own output.
   Until then it takes whole steps, and the integral doesn't move the way that the ramp is going.
+- A wild reading may end a ramp, by putting the controller's own output at the same limit. The
+  output can then go 100, 100, 0 or 0, 0, 100.
+- A stage has no time limit of its own. One whose target is out of reach can wait forever.
 - A cycle's on-time comes in one piece at its start. What rounding leaves over goes to later cycles.
 - One reading that's off target restarts a stage's dwell, and the wait for the chocolate to be ready.
 - The cold margin is from 0 to 100 °C, like a recipe's other temperatures.

@@ -38,7 +38,7 @@ The demo charts a whole batch, in which an operator steps in:
 | `Controller(recipe, tuning, cycle_ticks, stop_ticks)` | Each is optional. The defaults are dark chocolate, gains for the simulated vat, a cycle of 10 ticks, and a stop after 300 stuck readings. |
 | `tick(reading)` | Takes any reading in °C, and returns both relays' settings. Keep calling it under manual control. |
 | `take_over(percent)` | Holds the heater's share at that setting, from the next cycle. It fails if that's outside the limits. |
-| `give_back()` | Returns to automatic, and ends any stop. The output starts at the operator's, and moves by at most `handover_step` (1%) a tick until it meets the controller's. |
+| `give_back()` | Returns to automatic, and ends any stop. The output starts at the operator's, and moves by at most `handover_step` (5%) a tick until it meets the controller's. |
 | `progress.stage`, `progress.is_ready()`, `pid.output`, `pid.mode` | Say how the batch is going. |
 | `is_stopped` | Says whether the controller has stopped because the thermometer seems stuck. |
 
@@ -59,9 +59,11 @@ that's a dwell's worth, more than `cold_margin` (2 °C) below the lowest reading
 accepts. A `Recipe` sets all of those numbers.
 
 **Choosing `handover_step`.** The heater takes a new share only once a cycle, so it gets a cycle's
-worth of steps at once: up to 10% by default, and the whole ramp with a cycle of 100 ticks. A small
+worth of steps at once: up to 50% by default, and the whole ramp with a cycle of 20 ticks. A small
 step has a cost too. Ramping down from full power at 1% a tick warms the simulated chocolate by
-about 2 °C, which can spoil a batch that's being held.
+about 2 °C, which can spoil a batch that's being held. At the default it's about half a degree.
+Whatever the step, the controller takes a setting between the limits as the heat that the vat needs,
+so handing back at 99% warms held chocolate more than at 100%: to about 33.4 °C.
 
 **A stuck thermometer.** A reading counts toward a stop if it's below the target, is no higher than
 the reading before it, and arrives while control is fully automatic: not manual, and not ramping
@@ -77,8 +79,8 @@ is broken:
 - The rule misses a reading that's stuck at or above the target, and one that's wrong but flickers.
   Either can be called ready, and one that flickers below the target can burn the chocolate.
 - A lower limit above 0% keeps heating while the controller is stopped.
-- A working thermometer can stop it too, by sitting just below the target. The default vat never
-  does, but 9 of the 1,000 varied test batches do. They all finish with `stop_ticks: 600`.
+- A working thermometer can stop it too, by sitting just below the target. The default vat doesn't
+  if it's left alone, but 9 of the 1,000 varied test batches do. They finish if `stop_ticks` is 600.
 
 ## What's proved
 For every reading and target that 64 bits can hold, and every tuning and recipe, these hold of a

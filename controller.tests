@@ -143,7 +143,7 @@ test "after any brief setting, the ramp costs under a degree, and doesn't spoil 
   for _ in 0..300 {
     ramped.tick()
     at_once.tick()
-    expect ramped.stage() == :holding and ramped.vat.chocolate() < 33
+    expect ramped.stage() == :holding and ramped.vat.chocolate() < 34
     expect ramped.is_near(at_once.vat.chocolate(), 1)
   }
 }
@@ -152,6 +152,16 @@ test "a gentler ramp that's chosen on purpose is followed, even if it spoils the
   var kitchen = boosted(20, Tuning { handover_step: 1 })
   kitchen.run(300)
   expect kitchen.stage() == :melting
+}
+
+// NOTES.md has an open question about this.
+test "a working thermometer can stop the controller, by sitting just below the target" {
+  var kitchen = boosted(15, output: 7.14)
+  for _ in 0..900 {
+    if not kitchen.controller.is_stopped { kitchen.tick() }
+  }
+
+  expect kitchen.controller.is_stopped and kitchen.is_near(31.5, 0.1)
 }
 
 test "a wild reading that ends a ramp early doesn't spoil the batch" {
@@ -168,10 +178,9 @@ test "a wild reading that ends a ramp early doesn't spoil the batch" {
   expect kitchen.controller.progress.is_ready()
 }
 
-// NOTES.md has an open question about this.
 test "the heater gets a whole cycle's worth of a ramp at once" {
   (cycle_ticks, second_cycle) = each((10, 1), (60, 36), (100, 100))
-  var controller = Controller(cycle_ticks: cycle_ticks)
+  var controller = Controller(tuning: Tuning { handover_step: 1 }, cycle_ticks: cycle_ticks)
   controller.take_over(0)
   controller.give_back()
   for expected in [0, second_cycle] {
@@ -466,6 +475,6 @@ test "the defaults are the ones that the README gives" {
     cold_margin: 2,
   }
 
-  expect controller.heater.cycle_ticks == 10 and controller.pid.tuning.handover_step == 1
+  expect controller.heater.cycle_ticks == 10 and controller.pid.tuning.handover_step == 5
   expect controller.pid.output == 0 and controller.watchdog.stop_ticks == 300
 }

@@ -15,7 +15,7 @@ pub data Tuning {
   high: Percent = 100,
 
   // The most that the output moves in a tick, on its way from the operator's to the controller's.
-  handover_step: Percent where it > 0 = 1,
+  handover_step: Percent where it > 0 = 5,
 } where low <= high
 
 // The three terms are in billionths of a percent, which is what a Gain's units times a Celsius's

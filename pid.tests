@@ -1,4 +1,5 @@
 const no_gains = Tuning { proportional: 0, integral: 0, derivative: 0, smoothing_ticks: 1 }
+const gentle = Tuning { handover_step: 1 }
 const coldest = Celsius.units(Int.min_value())
 const hottest = Celsius.units(Int.max_value())
 
@@ -118,7 +119,7 @@ test "an operator who found the right output leaves the controller with it" {
 }
 
 test "far from the target, the output ramps from the operator's without winding up" {
-  var pid = Pid()
+  var pid = Pid(gentle)
   pid.take_over(40)
   pid.give_back()
   for percent in 40..=100 { expect pid.tick(45, 20) == Percent(percent) }
@@ -134,13 +135,19 @@ fn ramp(edit pid: Pid, from: Percent, reading: Celsius) -> List<Percent> {
   outputs
 }
 
+test "by default, a ramp goes by 5% a tick, up and down" {
+  var rising = settled_at(23), falling = settled_at(23)
+  expect ramp(edit rising, 0, 45) == [0, 5, 10, 15, 20, 23]
+  expect ramp(edit falling, 100, 45) == List.filled_by(16, steps => Percent(100 - 5 * steps)) + [23]
+}
+
 test "a ramp down from full power takes every step to the controller's output" {
-  var pid = settled_at(23)
+  var pid = settled_at(23, gentle)
   expect ramp(edit pid, 100, 45) == List.filled_by(78, steps => Percent(100 - steps))
 }
 
 test "a ramp down, with the chocolate too warm, doesn't drain the integral" {
-  var pid = settled_at(23)
+  var pid = settled_at(23, gentle)
   expect ramp(edit pid, 100, 46) == List.filled_by(101, steps => Percent(100 - steps))
   expect pid.integral == to_term(23)
 }
@@ -187,8 +194,8 @@ test "the derivative keeps up under manual control, and counts as control comes 
 }
 
 // A controller whose integral has learned this load.
-fn settled_at(load: Percent) -> Pid {
-  var pid = Pid()
+fn settled_at(load: Percent, tuning: Tuning = Tuning {}) -> Pid {
+  var pid = Pid(tuning)
   pid.take_over(load)
   pid.give_back()
   for _ in 0..2 { _ = pid.tick(45, 45) }
@@ -197,7 +204,7 @@ fn settled_at(load: Percent) -> Pid {
 
 test "a wild reading as control comes back makes no jump, and does no lasting harm" {
   wild = each(coldest, hottest)
-  var pid = settled_at(23)
+  var pid = settled_at(23, gentle)
   pid.take_over(30)
   pid.give_back()
   expect pid.tick(45, wild) == 30
@@ -207,7 +214,6 @@ test "a wild reading as control comes back makes no jump, and does no lasting ha
   expect pid.output == if wild == coldest { 23 } else { 30 }
 }
 
-// NOTES.md has an open question about this.
 test "a wild reading that meets the operator's output at a limit ends the ramp" {
   var pid = settled_at(23)
   pid.take_over(100)
