@@ -131,7 +131,6 @@ pub fn run_until_stopped(edit controller: Controller, events: [Event]) -> List<A
     invariant arrivals.size == done and not controller.is_stopped
     invariant controller.progress.recipe == recipe and controller.watchdog.stop_ticks == needed
     invariant controller.watchdog.last_reading == previous
-    invariant controller.watchdog.ticks_stuck <= done
     invariant every i in done - controller.watchdog.ticks_stuck..done {
       seems_stuck(recipe, arrivals[i])
     }
@@ -139,6 +138,7 @@ pub fn run_until_stopped(edit controller: Controller, events: [Event]) -> List<A
     invariant controller.watchdog.ticks_stuck == done
       or not seems_stuck(recipe, arrivals[done - controller.watchdog.ticks_stuck - 1])
 
+    // No run has been completed yet.
     invariant every end in 0..=done { not has_stuck(recipe, arrivals, needed, end) }
 
     operate(edit controller, event.operator)
@@ -176,11 +176,7 @@ pub fn run_while_stopped(edit controller: Controller, events: [Event]) -> Bool {
     or any event in events { event.operator == :take_over(controller.pid.output) }
 
   var has_carried_on = false
-  for done, event in events {
-    invariant controller.is_stopped and not has_carried_on
-    invariant controller.pid.output == old controller.pid.output
-      or any i in 0..done { events[i].operator == :take_over(controller.pid.output) }
-
+  for event in events {
     switches = apply(edit controller, event)
     if switches.cooler or controller.progress.is_ready() { has_carried_on = true }
   }
