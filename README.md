@@ -123,8 +123,8 @@ moves away from it, or that a noisy thermometer throws from side to side.
   floating-point controller.
 - The vat's physics, that the default gains temper its chocolate well, and that the defaults are the
   numbers given above.
-- That a stop comes soon enough to save the simulated chocolate, and that it survives a hand-back
-  after up to 20 seconds at any setting.
+- That a stop comes soon enough to save the simulated chocolate, and that a ready batch isn't
+  overheated by a hand-back after up to 20 seconds at any setting.
 - That a tick's work is constant. It has no loops. test/thousand_batches.stet times 1,000 batches of
   5,000 ticks, in varied vats and with wild readings mixed in, which take about 0.15 s.
   test/largest_settings.stet times a batch whose cycle, stages and wait for a stop are each a
