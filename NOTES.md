@@ -1,14 +1,9 @@
 # Notes
 
 ## Open questions
-- Is 300 readings long enough? A working thermometer can go that long without a rise, just below the
-  holding target. That stops 9 of the 1,000 varied test batches, which get a wild reading now and
-  then. With no wild readings, one of those vats stops within a day. At 600, none of those does.
-  Undisturbed, the default vat's longest run is 116, but about 1 in 10,000 brief manual settings
-  leads to a stop there too, such as 15 seconds at 7.14%. The default is 300, as asked.
-- Which is "that tick's target" when a reading ends a stage? It's taken to be the target as the
-  reading arrives, so a reading that would both finish a stage and complete a run stops the
-  controller. With the next stage's target, the end of melting would nearly always restart the run.
+- Should a trial's heat limit bound the heater itself? It's taken to count ticks of output, and the
+  relay works as usual, so the heater finishes its cycle. With a limit of 5 and a cycle of 10, it's
+  on for 10 ticks.
 
 ## Rules that must always hold
 1. The heater is never asked for more or less than the limits that I set.
@@ -26,15 +21,21 @@
    unless the operator sets it.
 10. Chocolate that has been too cold for a whole dwell while holding isn't called ready until it's
     melted and cooled again.
+11. A trial always ends within its time limit, and its output is never above my lower limit for
+    longer than its heat limit.
+12. My gains change only when a trial succeeds, and the rest of my tuning never does.
+13. While a trial runs, the cooler is off and no reading counts toward a stage.
 
 ## Other rules
 - The integral may move away from a limit that the output is at. Otherwise a controller with only
   an integral gain couldn't leave its lower limit on a small error.
 - The stages and the cooler go by the readings, even while the operator has the heater, unless the
-  controller is stopped.
+  controller is stopped or the reading is a trial's.
 - The output starts at its lower limit, and the integral goes back there when the cooler shuts off,
   even if the operator has the heater or the output is at that limit. So a stop while cooling clears
   the integral, and any other stop keeps it.
+- A reading counts toward a stop by the target when it arrives. So one that would both finish a stage
+  and complete a run stops the controller.
 - The reading on the tick that a ramp ends doesn't count toward a stop. The next one can, and it's
   compared with the reading before it, whoever had the heater then.
 - The derivative follows the reading and not the error, is smoothed, and is at most 100% either way.
@@ -48,5 +49,12 @@
 - A cycle's on-time comes in one piece at its start. What rounding leaves over goes to later cycles.
 - One reading that's off target restarts a stage's dwell, and the wait for the chocolate to be ready.
 - The cold margin is from 0 to 100 °C, like a recipe's other temperatures.
+- A trial that's refused for several reasons gives the first of these: one was already asked for,
+  there has been a reading, the operator has taken over, the limits are equal.
+- A trial is running from when it's asked for, so the operator can interrupt it before any reading.
+- While a trial runs, the mode is automatic. The output is at the lower limit on its last tick.
+- A trial's success clears the derivative term, which was worked out with the old gain.
+- If a trial's readings make no sense as a vat's, or call for a gain above 1,000,000, it hasn't
+  measured the vat. It goes on, without heating, until it has or it fails.
 - The simulated thermometer reports hundredths of a degree, up to 63 ticks late. The simulated jacket
   stops warming at 100 °C.

@@ -154,7 +154,6 @@ test "a gentler ramp that's chosen on purpose is followed, even if it spoils the
   expect kitchen.stage() == :melting
 }
 
-// NOTES.md has an open question about this.
 test "a working thermometer can stop the controller, by sitting just below the target" {
   var kitchen = boosted(15, output: 7.14)
   for _ in 0..900 {
@@ -314,7 +313,6 @@ test "a change of stage doesn't restart the run toward a stop" {
   expect controller.is_stopped
 }
 
-// NOTES.md has an open question about this.
 test "a reading that stops the controller doesn't also finish its stage" {
   var melting = Controller(stop_ticks: 120), cooling = Controller(stop_ticks: 120)
   melting.feed(44.9, 119)
