@@ -5,6 +5,11 @@ import ./units { Celsius, Percent }
 // Percent of output for each degree. The upper limit lets a gain times any error fit in 128 bits.
 pub type Gain = Decimal(6) where 0 <= it <= 1_000_000
 
+pub const max_gain: Gain = 1_000_000
+
+// The part of a Tuning that a trial finds.
+pub data Gains { proportional: Gain, integral: Gain, derivative: Gain }
+
 // The defaults suit the simulated vat, at one tick a second.
 pub data Tuning {
   proportional: Gain = 40,  // for each degree of error

@@ -1,0 +1,141 @@
+// Measures a vat with one pulse of heat, and works out gains that suit it.
+//
+// A vat stores heat, and its thermometer shows that late. So two numbers describe it: the heat that
+// a degree takes, and how late that shows. The pulse lasts until the readings begin to rise. They
+// then level off, and how far and how soon they rose gives both numbers.
+
+import ./pid { Gain, Gains, max_gain }
+import ./relay { CycleTicks }
+import ./units { Percent }
+
+pub type TrialTicks = Int where it >= 1
+
+// A reading less the first one, in thousandths of a degree.
+pub type Rise = i128 where -rise_bound < it < rise_bound
+
+const rise_bound: i128 = 1 << 64
+
+// The pulse ends at this rise. It can't be much more, since a strong heater behind a slow
+// thermometer has another 17 degrees on the way by then.
+const clear_rise = 1000
+
+// What to do on this tick. Except for `heat`, the output is at its lower limit.
+pub type Step = heat | wait | adopt(Gains)
+
+pub type Pulse {
+  pub readonly heat_limit: TrialTicks,
+  power: Percent,  // how far the pulse is above the lower limit
+  cycle_ticks: CycleTicks,
+  pub readonly readings: Int where it >= 0 = 0,
+  pub readonly ticks_heated: Int where it >= 0 = 0,
+  last_rise: Rise = 0,
+  total_rise: i128 = 0,
+  coast: Coast? = none,  // from when the readings have clearly risen
+}
+  claim @ticks_heated <= @heat_limit
+  claim -rise_bound * @readings <= @total_rise <= rise_bound * @readings
+
+pub fn Pulse.new(heat_limit: TrialTicks, power: Percent, cycle_ticks: CycleTicks) -> Pulse {
+  claim result.heat_limit == heat_limit
+  claim result.readings == 0 and result.ticks_heated == 0 and not result.has_risen()
+
+  Pulse { heat_limit, power, cycle_ticks }
+}
+
+// The first call has to come as one of the relay's cycles starts.
+pub fn Pulse.tick(edit self, rise: Rise) -> Step {
+  proved require @readings < Int.max_value()
+
+  claim @heat_limit == old @heat_limit and @readings == old @readings + 1
+  claim @ticks_heated == old @ticks_heated + if result == :heat { 1 } else { 0 }
+
+  // There are no gains until a reading has been a degree above the first.
+  claim if result is :adopt(_) { @has_risen() }
+  claim if @has_risen() { (old self).has_risen() or rise >= 1000 }
+
+  claim never allocates
+  claim terminates
+
+  // It takes two readings in a row, so that one blip doesn't cut the pulse short.
+  is_clear = min(rise, @last_rise) >= clear_rise
+  @last_rise = rise
+  @readings += 1
+  @total_rise += rise
+
+  if edit @coast is some(coast) {
+    level = coast.tick(rise) else return :wait
+    return :adopt(@gains(level) else return :wait)
+  }
+
+  if is_clear {
+    // The slower the vat, the longer that took, and the longer it has to be watched.
+    @coast = Coast { window_ticks: @readings.ceil_div(2), level: rise }
+    return :wait
+  }
+
+  if @ticks_heated == @heat_limit { return :wait }
+  @ticks_heated += 1
+  :heat
+}
+
+// The gains for readings that have leveled off at this rise. Returns none if no vat could have
+// given those readings, or if a gain would be out of range.
+fn Pulse.gains(self, level: Rise) -> Gains? {
+  if level < clear_rise or @power == 0 { return none }
+
+  // The relay takes the output as a cycle starts, so the heater had whole cycles of the pulse.
+  cycles = i128(@ticks_heated.ceil_div(@cycle_ticks))
+  heat = cycles * @cycle_ticks * @power.units
+
+  // In millionths of a percent for a tick. Heat is in hundredths, and a level in thousandths.
+  heat_per_degree = heat * 10_000_000 / level
+
+  // On average, the ticks from when the relay took a share of heat until the readings showed it.
+  taken_at = (cycles - 1) * @cycle_ticks / 2
+  shown_at = @readings - @total_rise / level
+  lag = shown_at - taken_at
+  if lag < 1 { return none }
+
+  // The proportional term would make up an error in one lag. The integral takes five lags to match
+  // it, and the derivative looks half a lag ahead. Those made the most good batches in simulation.
+  proportional = heat_per_degree / lag
+  Gains {
+    proportional: try to_gain(proportional),
+    integral: try to_gain(proportional / lag / 5),
+    derivative: try to_gain(heat_per_degree / 2),
+  }
+}
+
+fn to_gain(millionths: i128) -> Gain? {
+  if 0 <= millionths <= max_gain.units { Gain.units(Int(millionths)) } else { none }
+}
+
+// Watches the readings after the pulse. It averages them over windows, so that a coarse or noisy
+// thermometer doesn't seem to level off early.
+type Coast {
+  window_ticks: Int where it >= 1,
+  ticks: Int where it >= 0 = 0,  // so far in this window
+  total_rise: i128 = 0,          // of those ticks
+  level: Rise,                   // the last window's average
+  steepest: i128 = 0,            // the biggest climb from one window to the next
+}
+  claim @ticks < @window_ticks
+  claim -(rise_bound - 1) * @ticks <= @total_rise <= (rise_bound - 1) * @ticks
+
+// Returns the level, if this ends a window that climbed at most a quarter as much as the steepest.
+// It doesn't wait for a peak, since a warm room or a lower limit above 0% may keep one from coming.
+fn Coast.tick(edit self, rise: Rise) -> Rise? {
+  total_rise = @total_rise + rise
+  if @ticks + 1 < @window_ticks {
+    self = Coast { ..self, ticks: @ticks + 1, total_rise }
+    return none
+  }
+
+  level: Rise = total_rise / @window_ticks
+  climb = level - @level
+  self = Coast { window_ticks: @window_ticks, level, steepest: max(@steepest, climb) }
+  if @steepest > 0 and climb <= @steepest / 4 { level } else { none }
+}
+
+// Lets other modules' claims speak of whether the readings have clearly risen.
+pub spec fn Pulse.has_risen(self) -> Bool { @coast is not none }
