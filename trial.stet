@@ -1,0 +1,128 @@
+// The rules for how a trial ends. Its Pulse chooses the output, and does the measuring.
+
+import ./pulse { Pulse, Step, TrialTicks }
+import ./units { Celsius }
+
+// If several come on one reading, the first is the reason.
+pub type TrialFailure = stopped | too_warm | unsteady | out_of_time | interrupted
+
+pub type TrialStatus = not_asked | running | succeeded | failed(TrialFailure)
+
+// How far below the melting temperature the first reading has to be.
+const headroom: Celsius = 15
+
+// The most that a reading may differ from the one before it.
+const max_jump: Celsius = 2
+
+pub type Trial {
+  pub readonly status: TrialStatus = :running,
+  pub readonly time_limit: TrialTicks,
+  pub readonly pulse: Pulse,
+  pub readonly first_reading: Celsius? = none,
+  pub readonly last_reading: Celsius? = none,
+}
+  claim @status != :not_asked
+  claim if @status == :running { @pulse.readings < @time_limit }
+
+pub fn Trial.new(time_limit: TrialTicks, pulse: Pulse) -> Trial {
+  proved require pulse.readings == 0
+
+  claim result.status == :running and result.time_limit == time_limit and result.pulse == pulse
+  claim result.first_reading is none and result.last_reading is none
+
+  Trial { time_limit, pulse }
+}
+
+// Takes one reading. `is_stuck` says whether that reading stops the controller.
+pub fn Trial.tick(edit self, reading: Celsius, melt: Celsius, is_stuck: Bool) -> Step {
+  proved require @status == :running
+
+  claim @follows(old self, reading, melt, is_stuck)
+  claim (result == :heat) == @has_just_heated(old self)
+  claim (result is :adopt(_)) == (@status == :succeeded)
+  claim never allocates
+  claim terminates
+
+  fault = @fault(reading, melt, is_stuck)
+  first = @first_reading else reading
+  @first_reading = first
+  @last_reading = reading
+
+  step = @pulse.tick(i128(reading.units) - first.units)
+  @status = if fault is some(failure) {
+    :failed(failure)
+  } else if step is :adopt(_) {
+    :succeeded
+  } else if @pulse.readings == @time_limit {
+    :failed(:out_of_time)
+  } else {
+    :running
+  }
+
+  if @status is :failed(_) { :wait } else { step }
+}
+
+// The failures that beat a success.
+fn Trial.fault(self, reading: Celsius, melt: Celsius, is_stuck: Bool) -> TrialFailure? {
+  if is_stuck { return :stopped }
+  if reading >= melt { return :too_warm }
+
+  last = @last_reading else {
+    return if i128(melt.units) - reading.units < headroom.units { :too_warm } else { none }
+  }
+
+  if (i128(reading.units) - last.units).abs() > max_jump.units { :unsteady } else { none }
+}
+
+// It does nothing if the trial is over.
+pub fn Trial.interrupt(edit self) {
+  claim self == (old self).interrupted()
+
+  if @status == :running { @status = :failed(:interrupted) }
+}
+
+// The rest of this file says what the calls above have to do. It shares no helper or constant with
+// them, so that one slip can't change both.
+
+pub spec fn Trial.interrupted(self) -> Trial {
+  Trial { ..self, status: if @status == :running { :failed(:interrupted) } else { @status } }
+}
+
+// Whether the latest tick was one of the pulse's.
+pub spec fn Trial.has_just_heated(self, before: Trial) -> Bool {
+  @status == :running and @pulse.ticks_heated > before.pulse.ticks_heated
+}
+
+// Whether this trial is one reading on from `before`. It leaves open when the vat counts as
+// measured, so long as a reading has been a degree above the first.
+pub spec fn Trial.follows(
+  self,
+  before: Trial,
+  reading: Celsius,
+  melt: Celsius,
+  is_stuck: Bool,
+) -> Bool {
+  first = before.first_reading else reading
+  is_too_warm = reading >= melt or (before.last_reading is none and reading > melt - 15)
+  is_unsteady = before.last_reading is some(last) and not (last - 2 <= reading <= last + 2)
+  is_out_of_time = before.pulse.readings + 1 >= before.time_limit
+
+  @time_limit == before.time_limit
+    and @first_reading == first
+    and @last_reading == reading
+    and @pulse.heat_limit == before.pulse.heat_limit
+    and @pulse.readings == before.pulse.readings + 1
+    and @pulse.ticks_heated >= before.pulse.ticks_heated
+    and (not @pulse.has_risen() or before.pulse.has_risen() or reading >= first + 1)
+    and if is_stuck {
+      @status == :failed(:stopped)
+    } else if is_too_warm {
+      @status == :failed(:too_warm)
+    } else if is_unsteady {
+      @status == :failed(:unsteady)
+    } else if @status == :succeeded {
+      @pulse.has_risen()
+    } else {
+      @status == if is_out_of_time { :failed(:out_of_time) } else { :running }
+    }
+}

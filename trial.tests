@@ -1,0 +1,70 @@
+const coldest = Celsius.units(Int.min_value())
+const hottest = Celsius.units(Int.max_value())
+
+// These rise and level off, and the last of them completes the measurement.
+const measurable: List<Celsius> = [20, 21, 21, 22, 22, 22, 22]
+
+// The status after these readings. If `is_stuck`, the last of them stops the controller.
+fn status_after(
+  readings: [Celsius],
+  time_limit: TrialTicks = 1800,
+  is_stuck: Bool = false,
+  melt: Celsius = 45,
+) -> TrialStatus {
+  var trial = Trial(time_limit, Pulse(300, 100, 10))
+  for at, reading in readings {
+    if trial.status != :running { panic("it ended before reading {at}") }
+    step = trial.tick(reading, melt, is_stuck and at == readings.size - 1)
+    if trial.status is :failed(_) and step != :wait { panic("a failed trial said to {step}") }
+  }
+
+  trial.status
+}
+
+test "the first reading has to be 15 degrees below the recipe's melting temperature" {
+  expect status_after([30]) == :running and status_after([30.001]) == :failed(:too_warm)
+  expect status_after([25], melt: 40) == :running
+  expect status_after([25.001], melt: 40) == :failed(:too_warm)
+}
+
+test "later readings only have to be below the melting temperature" {
+  expect status_after([30, 32, 34, 36, 38, 40, 42, 44, 44.999]) == :running
+  expect status_after([30, 32, 34, 36, 38, 40, 42, 44, 45]) == :failed(:too_warm)
+}
+
+test "a reading may be two degrees from the one before, either way" {
+  expect status_after([20, 22, 20, 18]) == :running
+  expect status_after([20, each<Celsius>(17.999, 22.001, coldest)]) == :failed(:unsteady)
+  expect status_after([coldest, coldest + 2, 44]) == :failed(:unsteady)
+}
+
+test "the first failure in the list is the reason" {
+  expect status_after([20, hottest], 2, is_stuck: true) == :failed(:stopped)
+  expect status_after([20, hottest], 2) == :failed(:too_warm)
+  expect status_after([20, 30], 2) == :failed(:unsteady)
+  expect status_after([20, 20], 2) == :failed(:out_of_time)
+  expect status_after([20], 1) == :failed(:out_of_time)
+}
+
+test "a success beats the time limit, and no other failure" {
+  (all_but_last, size) = (measurable[..measurable.size - 1], measurable.size)
+  expect status_after(measurable, size) == :succeeded
+  expect status_after(all_but_last, size - 1) == :failed(:out_of_time)
+  expect status_after(measurable, is_stuck: true) == :failed(:stopped)
+
+  // Each of these ends a window that has hardly climbed, too.
+  expect status_after([20, 21, 21, 23, 23, 24, 21.9]) == :failed(:unsteady)
+  expect status_after([20, 21, 21, 23, 23, 24, 22]) == :succeeded
+  expect status_after([20, 21, 21, 23, 25, 27, 29, 31, 33, 34, 34, 34, 35], melt: 35)
+    == :failed(:too_warm)
+
+  expect status_after([20, 21, 21, 23, 25, 27, 29, 31, 33, 34, 34, 34, 35]) == :succeeded
+}
+
+test "only a trial that's running can be interrupted" {
+  var running = Trial(1, Pulse(300, 100, 10)), over = Trial(1, Pulse(300, 100, 10))
+  _ = over.tick(20, 45, false)
+  running.interrupt()
+  over.interrupt()
+  expect running.status == :failed(:interrupted) and over.status == :failed(:out_of_time)
+}
