@@ -1,9 +1,11 @@
-// Joins the watchdog, the stages, the PID controller and the heater's relay: a reading goes in, and
-// the settings of both relays come out.
+// Joins the watchdog, any trial, the stages, the PID controller and the heater's relay: a reading
+// goes in, and the settings of both relays come out.
 
 import ./pid { OutsideLimits, Pid, Tuning }
+import ./pulse { Pulse, TrialTicks }
 import ./relay { CycleTicks, Relay }
 import ./stages { Progress, Recipe }
+import ./trial { Trial, TrialStatus }
 import ./units { Celsius, Percent, Switches }
 import ./watchdog { StopTicks, Watchdog }
 
@@ -12,6 +14,7 @@ pub type Controller {
   pub readonly pid: Pid,
   pub readonly heater: Relay,
   pub readonly watchdog: Watchdog,
+  internal readonly trial: Trial? = none,
 
   // Whether the thermometer has seemed stuck since control was last given back.
   pub readonly is_stopped: Bool = false,
@@ -20,6 +23,29 @@ pub type Controller {
   claim if @is_stopped {
     @pid.mode == :manual and @progress.stage == :melting and @progress.is_fresh()
   }
+
+  // Until the first reading, and while a trial runs, the batch hasn't begun.
+  claim if @watchdog.last_reading is none or @is_on_trial() {
+    @progress == Progress(@progress.recipe) and @pid == @pid.without_integral() and not @is_stopped
+  }
+
+  claim if @is_on_trial() {
+    @pid.mode == :automatic and @pid.tuning.low < @pid.tuning.high
+  }
+
+// If several apply, the first is the reason.
+pub type TrialRefusal = already_asked | already_read | taken_over | equal_limits
+
+TrialRefusal is Shown {
+  fn text(self) -> Text {
+    match self {
+      :already_asked => "a trial was already asked for"
+      :already_read => "a trial has to start before the first reading"
+      :taken_over => "a trial can't start once the operator has taken over"
+      :equal_limits => "a trial needs an upper output limit that's above the lower one"
+    }
+  }
+}
 
 pub fn Controller.new(
   recipe: Recipe = Recipe {},
@@ -30,6 +56,7 @@ pub fn Controller.new(
   claim result.progress == Progress(recipe)
   claim result.pid == Pid(tuning) and result.heater == Relay(cycle_ticks)
   claim result.watchdog == Watchdog(stop_ticks) and not result.is_stopped
+  claim result.trial is none
 
   Controller {
     progress: Progress(recipe),
@@ -37,6 +64,45 @@ pub fn Controller.new(
     heater: Relay(cycle_ticks),
     watchdog: Watchdog(stop_ticks),
   }
+}
+
+// Has the controller find its own gains before it melts the batch. The vat has to be at rest.
+// The time limit counts readings, and the heat limit ticks with the output above its lower limit.
+pub fn Controller.start_trial(
+  edit self,
+  time_limit: TrialTicks = 1800,
+  heat_limit: TrialTicks = 300,
+) fails TrialRefusal {
+  claim fails
+    == (old @trial is not none
+      or @watchdog.last_reading is not none
+      or @pid.mode != :automatic
+      or @pid.tuning.low == @pid.tuning.high)
+
+  claim if fails { self == old self }
+  claim if succeeds {
+    @trial is some(trial) and trial.is_new(time_limit, heat_limit)
+  }
+
+  claim @progress == old @progress and @pid == old @pid and @heater == old @heater
+  claim @watchdog == old @watchdog and @is_stopped == old @is_stopped
+
+  if @trial is not none { fail :already_asked }
+  if @watchdog.last_reading is not none { fail :already_read }
+
+  // Only a reading can bring the mode back to automatic.
+  if @pid.mode != :automatic { fail :taken_over }
+  if @pid.tuning.low == @pid.tuning.high { fail :equal_limits }
+
+  power = @pid.tuning.high - @pid.tuning.low
+  @trial = Trial(time_limit, Pulse(heat_limit, power, @heater.cycle_ticks))
+}
+
+// Once this is `succeeded`, the new gains are in pid.tuning.
+pub fn Controller.trial_status(self) -> TrialStatus {
+  claim result == if @trial is some(trial) { trial.status } else { :not_asked }
+
+  @trial?.status else :not_asked
 }
 
 // Call this once a tick, even under manual control, and set the relays as it says.
@@ -53,14 +119,16 @@ pub fn Controller.tick(edit self, reading: Celsius) -> Switches {
   claim if old @is_stopped { @is_stopped }
 
   // Each other part moves on by exactly one tick, whoever has the heater, except that a stop
-  // abandons the batch and takes the heater over.
-  claim if @is_stopped {
+  // abandons the batch and takes the heater over, and that a trial's readings are its own.
+  claim if @is_stopped or (old self).is_on_trial() {
     @progress == Progress(old @progress.recipe)
   } else {
     @progress.follows(old @progress, reading)
   }
 
-  claim {
+  claim if (old self).is_on_trial() {
+    @follows_trial(old self, reading)
+  } else {
     taken = if @has_just_stopped(old self) { (old @pid).taken_over_at_low() } else { old @pid }
     @pid.follows(
       if @ended_cooling(old self) { taken.without_integral() } else { taken },
@@ -69,7 +137,13 @@ pub fn Controller.tick(edit self, reading: Celsius) -> Switches {
     )
   }
 
+  claim if not (old self).is_on_trial() { @trial == old @trial }
+
+  // The gains change only as a trial succeeds, and the rest of the tuning never does.
+  claim @pid.tuning == (old @pid.tuning).with_gains(@pid.tuning.gains())
   claim @pid.tuning == old @pid.tuning
+    or ((old self).is_on_trial() and @trial_status() == :succeeded)
+
   claim @heater.follows(old @heater, @pid.output, result.heater)
   claim result.cooler == (@progress.stage == :cooling)
 
@@ -83,10 +157,21 @@ pub fn Controller.tick(edit self, reading: Celsius) -> Switches {
   claim never allocates
   claim terminates
 
-  was_cooling = @progress.stage == :cooling
+  // The watchdog goes first, so a reading that stops the controller can't also finish a stage, or
+  // make a trial succeed.
+  is_stuck = @watchdog.tick(@progress.target(), reading, @pid.mode == :automatic)
 
-  // The watchdog goes first, so a reading that stops the controller can't also finish a stage.
-  if @watchdog.tick(@progress.target(), reading, @pid.mode == :automatic) { @stop() }
+  if edit @trial is some(trial) and trial.status == :running {
+    step = trial.tick(reading, @progress.recipe.melt, is_stuck)
+    @pid.tick_at(if step == :heat { @pid.tuning.high } else { @pid.tuning.low }, reading)
+    if step is :adopt(gains) { @pid.set_gains(gains) }
+    if trial.status is :failed(_) { @pid.take_over_at_low() }
+    if is_stuck { @stop() }
+    return Switches { heater: @heater.tick(@pid.output), cooler: false }
+  }
+
+  was_cooling = @progress.stage == :cooling
+  if is_stuck { @stop() }
   if not @is_stopped { @progress.tick(reading) }
   is_cooling = @progress.stage == :cooling
 
@@ -100,30 +185,54 @@ pub fn Controller.tick(edit self, reading: Celsius) -> Switches {
 }
 
 fn Controller.stop(edit self) {
+  proved require @watchdog.last_reading is not none and not @is_on_trial()
+
   @pid.take_over_at_low()
   @progress = Progress(@progress.recipe)
   @is_stopped = true
 }
 
 // Gives the operator the heater, from its next cycle. The stages and the cooler carry on, and so
-// does a stop.
+// does a stop, but a trial fails.
 pub fn Controller.take_over(edit self, output: Percent) fails OutsideLimits {
   claim succeeds == (@pid.tuning.low <= output <= @pid.tuning.high)
   claim if succeeds { @pid.is_taken_over(old @pid, output) } else { @pid == old @pid }
   claim @progress == old @progress and @heater == old @heater
   claim @watchdog == old @watchdog and @is_stopped == old @is_stopped
+  claim @trial
+    == if succeeds and old @trial is some(trial) { trial.interrupted() } else { old @trial }
 
   @pid.take_over(output)
+  if edit @trial is some(trial) { trial.interrupt() }
 }
 
 // Ends manual control, and any stop.
 pub fn Controller.give_back(edit self) {
   claim @pid.is_given_back(old @pid)
   claim @progress == old @progress and @heater == old @heater
-  claim @watchdog == old @watchdog and not @is_stopped
+  claim @watchdog == old @watchdog and @trial == old @trial and not @is_stopped
 
   @is_stopped = false
   @pid.give_back()
+}
+
+internal spec fn Controller.is_on_trial(self) -> Bool {
+  @trial is some(trial) and trial.status == :running
+}
+
+// Whether the trial and the PID controller are one of the trial's readings on from `before`.
+spec fn Controller.follows_trial(self, before: Controller, reading: Celsius) -> Bool {
+  was = before.trial else return false
+  trial = @trial else return false
+  (tuning, melt) = (before.pid.tuning, before.progress.recipe.melt)
+  output = if trial.has_just_heated(was) { tuning.high } else { tuning.low }
+  ticked = before.pid.ticked_at(output, reading)
+
+  trial.follows(was, reading, melt, @is_stopped) and match trial.status {
+    :succeeded => @pid == ticked.with_gains(@pid.tuning.gains())
+    :failed(_) => @pid.follows(before.pid.taken_over_at_low(), melt, reading)
+    :running | :not_asked => @pid == ticked
+  }
 }
 
 spec fn Controller.ended_cooling(self, before: Controller) -> Bool {

@@ -476,3 +476,141 @@ test "the defaults are the ones that the README gives" {
   expect controller.heater.cycle_ticks == 10 and controller.pid.tuning.handover_step == 5
   expect controller.pid.output == 0 and controller.watchdog.stop_ticks == 300
 }
+
+fn on_trial(tuning: Tuning = Tuning {}, cycle_ticks: CycleTicks = 10) -> Controller {
+  var controller = Controller(tuning: tuning, cycle_ticks: cycle_ticks)
+  controller.start_trial() catch e { panic("{e}") }
+  controller
+}
+
+test "a trial's readings count toward a stop, and giving control back doesn't resume it" {
+  var controller = on_trial()
+  controller.feed(20, 299)
+  expect controller.trial_status() == :running and not controller.is_stopped
+  controller.feed(20, 1)
+  expect controller.trial_status() == :failed(:stopped) and controller.is_stopped
+  expect controller.pid.mode == :manual and controller.pid.output == 0
+
+  controller.give_back()
+  expect not controller.is_stopped
+  controller.feed(20, 3)
+  expect controller.pid.output == 10 and controller.trial_status() == :failed(:stopped)
+  expect controller.pid.tuning == Tuning { proportional: 40, integral: 0.12, derivative: 2200 }
+}
+
+test "a trial that sees no rise keeps to its heat limit, and runs out of time" {
+  (time_limit, heat_limit, low) = each<(Int, Int, Percent)>((1800, 300, 0), (50, 5, 10), (1, 1, 0))
+  var controller = Controller(tuning: Tuning { low }), ticks_heated = 0
+  if time_limit == 1800 {
+    controller.start_trial()
+  } else {
+    controller.start_trial(time_limit, heat_limit)
+  }
+
+  for tick in 0..time_limit {
+    expect controller.trial_status() == :running
+    expect not controller.tick(if tick % 2 == 0 { 20 } else { 20.001 }).cooler
+    if controller.pid.output > low { ticks_heated += 1 }
+  }
+
+  expect controller.trial_status() == :failed(:out_of_time) and not controller.is_stopped
+  expect controller.pid.mode == :manual and controller.pid.output == low
+  expect ticks_heated == min(heat_limit, time_limit - 1)
+}
+
+// NOTES.md has an open question about this.
+test "the heater finishes its cycle after a trial's heat limit" {
+  var controller = Controller(), drawing = ""
+  controller.start_trial(heat_limit: 5)
+  for _ in 0..15 {
+    drawing.add(if controller.tick(20).heater { "#" } else { "." })
+  }
+
+  expect drawing == "##########....."
+}
+
+test "a trial whose first reading is too warm never heats" {
+  var controller = on_trial()
+  expect controller.tick(30.001) == Switches { heater: false, cooler: false }
+  expect controller.trial_status() == :failed(:too_warm) and not controller.is_stopped
+  expect controller.pid.mode == :manual and controller.pid.output == 0
+}
+
+test "none of a trial's readings counts toward melting, even the one that ends it" {
+  var controller = on_trial()
+  for degrees in 30..=44 by 2 { controller.feed(Celsius.units(degrees * 1000), 1) }
+  if each(false, true) { controller.feed(44.5, 1) }
+  expect controller.trial_status() == :running
+
+  controller.feed(45, 1)
+  expect controller.trial_status() == :failed(:too_warm)
+  controller.feed(45, 119)
+  expect controller.progress.stage == :melting
+  controller.feed(45, 1)
+  expect controller.progress.stage == :cooling
+}
+
+test "a jump of over two degrees fails a trial" {
+  var controller = on_trial()
+  controller.feed(20, 1)
+  controller.feed(22, 1)
+  expect controller.trial_status() == :running
+  controller.feed(19.999, 1)
+  expect controller.trial_status() == :failed(:unsteady) and controller.pid.output == 0
+}
+
+test "the wildest readings only fail a trial" {
+  var hottest = on_trial(), coldest = on_trial()
+  hottest.feed(20, 1)
+  hottest.feed(Celsius.units(Int.max_value()), 1)
+  coldest.feed(20, 1)
+  coldest.feed(Celsius.units(Int.min_value()), 1)
+  expect hottest.trial_status() == :failed(:too_warm)
+  expect coldest.trial_status() == :failed(:unsteady)
+}
+
+test "only a setting that's accepted interrupts a trial" {
+  var controller = on_trial(Tuning { high: 80 })
+  controller.feed(20, each(0, 10))
+  expect controller.take_over(90) fails OutsideLimits { .. }
+  controller.give_back()
+  expect controller.trial_status() == :running
+
+  controller.take_over(30)
+  expect controller.trial_status() == :failed(:interrupted) and not controller.is_stopped
+  controller.feed(20, 1)
+  expect controller.pid.output == 30
+  expect controller.start_trial() fails :already_asked
+}
+
+test "a trial is refused after another, a reading or a take-over, or if the limits are equal" {
+  var running = on_trial(), has_read = Controller(), taken_over = Controller()
+  var pinned = Controller(tuning: Tuning { low: 40, high: 40 })
+  has_read.feed(20, 1)
+  taken_over.take_over(0)
+  if each(false, true) { taken_over.give_back() }
+
+  expect running.start_trial(1, 1) fails :already_asked
+  expect has_read.start_trial() fails :already_read
+  expect taken_over.start_trial() fails :taken_over
+  expect pinned.start_trial() fails :equal_limits
+
+  expect running == on_trial()
+  expect [has_read, taken_over, pinned].all(refused => refused.trial_status() == :not_asked)
+}
+
+test "after a success, control is automatic, with the new gains and the integral at its lowest" {
+  tuning = Tuning { low: 5, derivative: each(0, 1_000_000), smoothing_ticks: 50 }
+  var kitchen = Kitchen { controller: on_trial(tuning), vat: Vat() }
+  while kitchen.controller.trial_status() == :running { kitchen.tick() }
+  expect kitchen.controller.trial_status() == :succeeded
+  expect kitchen.controller.progress == Progress() and kitchen.controller.pid.output == 5
+
+  // It's like a new one that has the same gains, and has only seen the last reading.
+  var fresh = Pid(kitchen.controller.pid.tuning)
+  fresh.tick_at(5, kitchen.controller.watchdog.last_reading else panic("it has had readings"))
+  expect kitchen.controller.pid == fresh and fresh.tuning.proportional != 40
+
+  kitchen.controller.take_over(50)
+  expect kitchen.controller.trial_status() == :succeeded
+}

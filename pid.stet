@@ -101,6 +101,25 @@ pub fn Pid.clear_integral(edit self) {
   @integral = to_term(@tuning.low)
 }
 
+// Replaces the gains, and forgets the derivative term that the old ones gave.
+internal fn Pid.set_gains(edit self, gains: Gains) {
+  claim self == (old self).with_gains(gains)
+
+  Gains { proportional, integral, derivative } = gains
+  @tuning = Tuning { ..@tuning, proportional, integral, derivative }
+  @derivative = 0
+}
+
+// Takes the reading of a tick whose output a trial has chosen.
+internal fn Pid.tick_at(edit self, output: Percent, reading: Celsius) {
+  proved require @tuning.low <= output <= @tuning.high
+
+  claim self == (old self).ticked_at(output, reading)
+
+  @track_slope(reading)
+  @output = output
+}
+
 // Takes one tick's reading, and returns the share of power that the heater should have.
 pub fn Pid.tick(edit self, target: Celsius, reading: Celsius) -> Percent {
   claim @tuning.low <= result <= @tuning.high
@@ -181,6 +200,8 @@ fn Pid.steer(edit self, error: Error, low: Percent, high: Percent) -> Percent {
 // Updates the derivative term. It follows the reading and not the error, so a new target gives no
 // kick. It's limited to full power either way, so that a wild reading soon fades from the filter.
 fn Pid.track_slope(edit self, reading: Celsius) {
+  claim @derivative == (old self).derivative_after(reading)
+
   fall = i128((@last_reading else reading).units) - reading.units
   ticks = @tuning.smoothing_ticks
   weighted = @derivative * (ticks - 1) + fall * @tuning.derivative.units
@@ -228,6 +249,26 @@ pub spec fn Pid.taken_over_at_low(self) -> Pid {
 }
 
 pub spec fn Pid.without_integral(self) -> Pid { Pid { ..self, integral: billionths(@tuning.low) } }
+
+internal spec fn Pid.with_gains(self, gains: Gains) -> Pid {
+  Pid { ..self, tuning: @tuning.with_gains(gains), derivative: 0 }
+}
+
+internal spec fn Pid.ticked_at(self, output: Percent, reading: Celsius) -> Pid {
+  require @tuning.low <= output <= @tuning.high
+  claim result.tuning == @tuning
+
+  Pid { ..self, output, derivative: @derivative_after(reading), last_reading: reading }
+}
+
+internal spec fn Tuning.gains(self) -> Gains {
+  Gains { proportional: @proportional, integral: @integral, derivative: @derivative }
+}
+
+internal spec fn Tuning.with_gains(self, gains: Gains) -> Tuning {
+  Gains { proportional, integral, derivative } = gains
+  Tuning { ..self, proportional, integral, derivative }
+}
 
 // Lets other modules' claims speak of the integral, which is private.
 pub spec fn Pid.integral_term(self) -> Int { @integral }
@@ -287,6 +328,8 @@ spec fn Pid.steered_integral(self, error: Int, output: Percent) -> Int {
 
 // The derivative term, smoothed and kept within 100%. The target plays no part in it.
 spec fn Pid.derivative_after(self, reading: Celsius) -> Int {
+  claim -billionths(100) <= result <= billionths(100)
+
   fall = if @last_reading is some(last) { last.units - reading.units } else { 0 }
   ticks = @tuning.smoothing_ticks
   smoothed = (@derivative * (ticks - 1) + fall * @tuning.derivative.units) / ticks

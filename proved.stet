@@ -95,6 +95,7 @@ pub fn hand_back(
   controller.take_over(output)
   for reading in by_hand {
     invariant controller.pid.mode == :manual and controller.pid.output == output
+    invariant controller.pid.tuning == tuning
 
     _ = controller.tick(reading)
   }
@@ -102,6 +103,7 @@ pub fn hand_back(
   controller.give_back()
   _ = controller.tick(after.0)
   first = controller.pid.output
+  prove first == output and controller.pid.mode == :catching_up and controller.pid.tuning == tuning
   _ = controller.tick(after.1)
   (first, controller.pid.output)
 }
@@ -239,8 +241,8 @@ pub proof fn every_recipe_tempers(recipe: Recipe, reading: Celsius) {
 }
 
 // Runs a new controller through any readings, with any meddling by the operator. Returns how many
-// ticks had passed when melting last ended, when cooling did, and when it was last in a stop. Each
-// is 0 if that never happened.
+// ticks had passed when melting last ended, when cooling did, and when it was last in a stop or a
+// trial. Each is 0 if that never happened.
 pub fn run_batch(edit controller: Controller, events: [Event]) -> (Int, Int, Int) {
   require controller.progress == Progress(controller.progress.recipe)
 
@@ -263,11 +265,11 @@ pub fn run_batch(edit controller: Controller, events: [Event]) -> (Int, Int, Int
   // Nor if it has been too cold for a whole dwell since then.
   claim if controller.progress.is_ready() { not has_set(recipe, events, result.1, events.size) }
 
-  // Nothing from before a stop, or during one, counts toward melting.
+  // Nothing from before a stop, or during one or a trial, counts toward melting.
   claim if controller.progress.stage != :melting { result.2 + recipe.dwell_ticks <= result.0 }
 
   // And readings that keep to the recipe do make it ready, whatever the operator does, unless they
-  // stop the controller.
+  // stop the controller or a trial takes them.
   claim if is_by_the_book(recipe, events) and result.2 == 0 { controller.progress.is_ready() }
 
   var melted_at = 0, cooled_at = 0, stopped_at = 0
@@ -316,8 +318,10 @@ pub fn run_batch(edit controller: Controller, events: [Event]) -> (Int, Int, Int
     }
 
     before = controller.progress.stage
-    _ = apply(edit controller, event)
-    if controller.is_stopped {
+    operate(edit controller, event.operator)
+    was_on_trial = controller.trial_status() == :running
+    _ = controller.tick(event.reading)
+    if controller.is_stopped or was_on_trial {
       stopped_at = done + 1
     } else if controller.progress.stage != before {
       if before == :melting { melted_at = done + 1 }

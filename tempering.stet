@@ -6,8 +6,10 @@ must not panic
 
 import ./controller
 import ./pid
+import ./pulse
 import ./relay
 import ./stages
+import ./trial
 import ./units
 import ./vat
 import ./watchdog
@@ -34,6 +36,11 @@ pub type Progress = stages.Progress
 
 pub type StopTicks = watchdog.StopTicks
 pub type Watchdog = watchdog.Watchdog
+
+pub type TrialTicks = pulse.TrialTicks
+pub type TrialStatus = trial.TrialStatus
+pub type TrialFailure = trial.TrialFailure
+pub type TrialRefusal = controller.TrialRefusal
 
 pub type VatCelsius = vat.VatCelsius
 pub type VatSetup = vat.VatSetup

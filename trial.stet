@@ -84,6 +84,17 @@ pub fn Trial.interrupt(edit self) {
 // The rest of this file says what the calls above have to do. It shares no helper or constant with
 // them, so that one slip can't change both.
 
+pub spec fn Trial.is_new(self, time_limit: Int, heat_limit: Int) -> Bool {
+  @status == :running
+    and @time_limit == time_limit
+    and @first_reading is none
+    and @last_reading is none
+    and @pulse.heat_limit == heat_limit
+    and @pulse.readings == 0
+    and @pulse.ticks_heated == 0
+    and not @pulse.has_risen()
+}
+
 pub spec fn Trial.interrupted(self) -> Trial {
   Trial { ..self, status: if @status == :running { :failed(:interrupted) } else { @status } }
 }
