@@ -614,3 +614,67 @@ test "after a success, control is automatic, with the new gains and the integral
   kitchen.controller.take_over(50)
   expect kitchen.controller.trial_status() == :succeeded
 }
+
+// Judges a batch as README.md does, by the chocolate's true temperature.
+fn Kitchen.expect_ready_and_steady(edit self) {
+  var ticks = 0, ticks_left = 1800, has_been_ready = false
+  while ticks_left > 0 {
+    was_holding = @stage() == :holding
+    @tick()
+    ticks += 1
+    if has_been_ready { ticks_left -= 1 }
+    if @controller.progress.is_ready() { has_been_ready = true }
+
+    expect @vat.chocolate() <= 50 and not @controller.is_stopped
+    expect @stage() == :holding or not was_holding
+    expect if has_been_ready { @is_near(31.5, 1) } else { ticks < 7200 }
+    expect @controller.pid.output <= @controller.pid.tuning.high
+  }
+}
+
+const slow_vat = VatSetup { probe_lag_ticks: 60, delay_ticks: 63 }
+
+test "the gains from a trial make a good batch in a slow vat, and another with no trial" {
+  var first = Kitchen { controller: on_trial(), vat: Vat(slow_vat) }
+  first.expect_ready_and_steady()
+  expect first.controller.trial_status() == :succeeded
+
+  learned = first.controller.pid.tuning
+  var second = Kitchen { controller: Controller(tuning: learned), vat: Vat(slow_vat) }
+  second.expect_ready_and_steady()
+  expect second.controller.trial_status() == :not_asked
+}
+
+// The tuning after a trial in the slow vat, whose readings are rounded to this many thousandths.
+fn learned_with_readings_to(step: Int) -> Tuning {
+  var controller = on_trial(), vat = Vat(slow_vat)
+  while controller.trial_status() == :running {
+    vat.tick(controller.tick(Celsius.units((vat.reading().units + step / 2) / step * step)))
+  }
+
+  if controller.trial_status() != :succeeded { panic("{controller.trial_status()}") }
+  controller.pid.tuning
+}
+
+test "readings to a tenth of a degree give nearly the same gains" {
+  (fine, coarse) = (learned_with_readings_to(10), learned_with_readings_to(100))
+  expect (coarse.proportional - fine.proportional).abs() * 4 <= fine.proportional
+  expect (coarse.integral - fine.integral).abs() * 4 <= fine.integral
+  expect (coarse.derivative - fine.derivative).abs() * 4 <= fine.derivative
+}
+
+test "a trial makes a good batch in the default vat" {
+  var kitchen = Kitchen { controller: on_trial(), vat: Vat() }
+  kitchen.expect_ready_and_steady()
+  expect kitchen.controller.trial_status() == :succeeded
+}
+
+test "a trial makes a good batch with a capped heater and a longer cycle, and keeps the cap" {
+  setup = VatSetup { heater_rise: 0.6, probe_lag_ticks: 60, delay_ticks: 40 }
+  var kitchen = Kitchen { controller: on_trial(Tuning { high: 50 }, 20), vat: Vat(setup) }
+  kitchen.expect_ready_and_steady()
+  expect kitchen.controller.trial_status() == :succeeded
+
+  Tuning { low, high, smoothing_ticks, handover_step, .. } = kitchen.controller.pid.tuning
+  expect low == 0 and high == 50 and smoothing_ticks == 8 and handover_step == 5
+}
