@@ -4,6 +4,7 @@ must not panic
 
 import ./controller { Controller }
 import ./pid { Mode, OutsideLimits }
+import ./pulse { TrialTicks }
 import ./relay { Relay, is_within_a_tick }
 import ./stages { Progress, Recipe, Stage }
 import ./units { Celsius, Percent, Switches }
@@ -184,6 +185,85 @@ pub fn run_while_stopped(edit controller: Controller, events: [Event]) -> Bool {
   }
 
   has_carried_on
+}
+
+// A trial's readings, those on which the output was above its lower limit, and any use of the
+// cooler.
+pub data TrialLog { readings: Int, ticks_heated: Int, has_cooled: Bool }
+
+// Asks for a trial, and runs it until it's over, with any meddling by the operator.
+pub fn run_trial(
+  edit controller: Controller,
+  time_limit: TrialTicks,
+  heat_limit: TrialTicks,
+  events: [Event],
+) -> TrialLog {
+  spec tuning = old controller.pid.tuning
+  spec recipe = old controller.progress.recipe
+
+  // It ends within its time limit, and keeps to its heat limit.
+  claim if succeeds {
+    result.readings <= time_limit and result.ticks_heated <= heat_limit
+  }
+
+  claim if succeeds and controller.is_on_trial() { result.readings == events.size < time_limit }
+
+  // The cooler stays off, and no reading counts toward a stage.
+  claim if succeeds {
+    not result.has_cooled and controller.progress == Progress(recipe)
+  }
+
+  // Only a success changes the gains, and nothing changes the rest of the tuning.
+  claim controller.pid.tuning == tuning or controller.trial_status() == :succeeded
+  claim controller.pid.tuning == tuning.with_gains(controller.pid.tuning.gains())
+
+  // A success takes a rise of a degree, and leaves control automatic, with nothing in the integral.
+  claim if succeeds and controller.trial_status() == :succeeded {
+    has_risen(events, result.readings)
+      and controller.pid.mode == :automatic
+      and controller.pid == controller.pid.without_integral()
+  }
+
+  // A failure leaves the operator in control, and the heater isn't left on for them.
+  claim if succeeds and controller.trial_status() is :failed(reason) {
+    controller.pid.mode == :manual
+      and controller.is_stopped == (reason == :stopped)
+      and (controller.pid.output == tuning.low or reason == :interrupted)
+  }
+
+  controller.start_trial(time_limit, heat_limit)
+  var readings = 0, ticks_heated = 0, has_cooled = false
+  for done, event in events {
+    invariant readings == done and not has_cooled
+    invariant controller.pid.tuning == tuning and controller.progress.recipe == recipe
+    invariant controller.trial is some(trial)
+      and trial.status == :running
+      and trial.time_limit == time_limit
+      and trial.pulse.heat_limit == heat_limit
+      and trial.pulse.readings == done
+      and ticks_heated <= trial.pulse.ticks_heated
+      and (if done == 0 {
+        trial.first_reading is none
+      } else {
+        trial.first_reading == events[0].reading
+      })
+      and (not trial.pulse.has_risen() or has_risen(events, done))
+
+    operate(edit controller, event.operator)
+    if controller.trial_status() != :running { break }
+
+    if controller.tick(event.reading).cooler { has_cooled = true }
+    readings += 1
+    if controller.pid.output > controller.pid.tuning.low { ticks_heated += 1 }
+    if controller.trial_status() != :running { break }
+  }
+
+  TrialLog { readings, ticks_heated, has_cooled }
+}
+
+// Whether a reading before `end` is a degree or more above the first.
+spec fn has_risen(events: [Event], end: Int) -> Bool {
+  end <= events.size and any at in 0..end { events[at].reading >= events[0].reading + 1 }
 }
 
 // The kinds of run that can end a stage.
