@@ -120,8 +120,9 @@ internal fn Pid.tick_at(edit self, output: Percent, reading: Celsius) {
   @output = output
 }
 
-// Takes one tick's reading, and returns the share of power that the heater should have.
-pub fn Pid.tick(edit self, target: Celsius, reading: Celsius) -> Percent {
+// Takes one tick's reading, and returns the share of power that the heater should have. Unless it's
+// inlined, a batch takes a fifth longer.
+pub inline fn Pid.tick(edit self, target: Celsius, reading: Celsius) -> Percent {
   claim @tuning.low <= result <= @tuning.high
   claim @output == result and @tuning == old @tuning
   claim @follows(old self, target, reading)
