@@ -1,5 +1,6 @@
 // Runs a batch whose gains, cycle, stages and wait for a stop are all huge. A tick whose work grew
-// with a setting, or with how long a stage had lasted, would take hours over it.
+// with a setting, or with how long a stage had lasted, would take hours over it. Then runs a trial
+// that's as large.
 import tempering { Celsius, Controller, Recipe, Stage, Tuning }
 
 const million = 1_000_000
@@ -25,6 +26,11 @@ const stages: List<(Stage, Celsius)> = [
 fn main() -> u8 {
   if fault() is some(reason) {
     Log.line("the largest batch failed: {reason}")
+    return 1
+  }
+
+  if fault_in_trial() is some(reason) {
+    Log.line("the largest trial failed: {reason}")
     return 1
   }
 
@@ -64,5 +70,27 @@ fn fault() -> Text? {
   }
 
   if not controller.is_stopped { return "the stuck thermometer didn't stop it" }
+  none
+}
+
+// The readings start at the smallest there is, wait, climb as fast as a trial allows, and level
+// off.
+fn fault_in_trial() -> Text? {
+  started = Clock.monotonic()
+  var controller = Controller(recipe, tuning, million, Int.max_value())
+  controller.start_trial(Int.max_value(), Int.max_value()) catch e { return "{e}" }
+  for tick in 0..4 * million {
+    if controller.trial_status() != :running and tick < 2 * million {
+      return "it ended early, at tick {tick}"
+    }
+
+    if tick % 1000 == 0 and Clock.monotonic() - started > time_allowed {
+      return "it ran out of time, at tick {tick}"
+    }
+
+    _ = controller.tick(Celsius.units(Int.min_value() + (tick - million).clamp(0, million) * 2000))
+  }
+
+  if controller.trial_status() != :succeeded { return "it's {controller.trial_status()}" }
   none
 }
