@@ -41,6 +41,9 @@ The demo charts a whole batch, in which an operator steps in:
 | `give_back()` | Returns to automatic, and ends any stop. The output starts at the operator's, and moves by at most `handover_step` (5%) a tick until it meets the controller's. |
 | `progress.stage`, `progress.is_ready()`, `pid.output`, `pid.mode` | Say how the batch is going. |
 | `is_stopped` | Says whether the controller has stopped because the thermometer seems stuck. |
+| `start_trial(time_limit, heat_limit)` | Has the controller find its own gains before melting. Each limit is optional, and 1 or more. |
+| `trial_status()` | Returns `not_asked`, `running`, `succeeded` or `failed(reason)`. |
+| `pid.tuning` | Has the gains in use, and can be given to a later controller. |
 
 A `Percent` is from 0 to 100, and `Percent(n)` panics on anything else, before `take_over` can refuse
 it. So check an operator's number with `Percent.of(n)`, which returns none if it's out of range.
@@ -82,15 +85,81 @@ is broken:
 - A working thermometer can stop it too, by sitting just below the target. The default vat doesn't
   if it's left alone, but 9 of the 1,000 varied test batches do. They finish if `stop_ticks` is 600.
 
+## Learning a vat's gains
+The default gains suit one vat. For another, ask for a trial before the first reading.
+
+**The vat has to be at rest when the trial begins:** not still warming or cooling from earlier use,
+and with its thermometer settled. Readings can't show that, so otherwise a trial may succeed with
+the wrong gains.
+
+```stet
+import kitchen/tempering { Controller, Vat, VatSetup }
+
+fn main() {
+  slow = VatSetup { probe_lag_ticks: 60, delay_ticks: 63 }
+  var controller = Controller(), vat = Vat(slow)
+  controller.start_trial()
+
+  // The trial comes first, and then the batch melts as usual.
+  for _ in 0..7200 { vat.tick(controller.tick(vat.reading())) }
+  if controller.trial_status() is :failed(reason) {
+    Console.print("the trial failed: {reason}")
+    return
+  }
+
+  learned = controller.pid.tuning
+  Console.print("gains: {learned.proportional}, {learned.integral}, {learned.derivative}")
+
+  // A later batch needs no trial. Another program can pass those numbers in a Tuning.
+  var next = Controller(tuning: learned), next_vat = Vat(slow)
+  for _ in 0..7200 { next_vat.tick(next.tick(next_vat.reading())) }
+  Console.print("the next batch is ready: {next.progress.is_ready()}")
+}
+```
+
+`start_trial` fails, and changes nothing, if a trial was already asked for, after any reading, once
+the operator has taken over, or if the output's two limits are equal.
+
+**How it measures.** The output is at its upper limit until two readings in a row are 1 °C above the
+first, and then at its lower limit until the readings level off. That shows how much heat a degree
+takes, and how late it shows, and the gains come from those. It takes about 4 minutes in the default
+vat, and 7 in the example's. Meanwhile the stage is melting, the cooler is off, and readings count
+toward a stop but not toward a stage. After a success, control is automatic, with the new gains.
+
+The heat limit (300) is the most ticks that the output spends above its lower limit. The heater
+still finishes its cycle, so it can be on for up to a cycle longer.
+
+| It fails as | When |
+|-|-|
+| `stopped` | A reading stops the controller. |
+| `too_warm` | The first reading is less than 15 °C below the melting temperature, or any is at or above it. |
+| `unsteady` | A reading is more than 2 °C from the one before. |
+| `out_of_time` | The last reading that the time limit (1,800) allows brings no success. |
+| `interrupted` | The operator takes over. |
+
+The first that applies is the reason, and the first three also beat a success. A failure keeps the
+old gains, and leaves the operator in control, at the lower limit or at the setting that interrupted
+it. `give_back()` then goes on with the old gains.
+
+**Which vats were tried.** Only simulated ones. A batch is good if it's ready within 7,200 ticks,
+counting the trial, and then stays within 1 °C of the holding temperature for 1,800 more, without
+ever passing 50 °C, stopping or restarting.
+- The default vat and the example's each make a good batch. So does one with a heater rise of 0.6, a
+  probe lag of 60 and a delay of 40, with an upper limit of 50% and a cycle of 20 ticks.
+- test/thousand_trials.stet draws 1,000 vats evenly from these ranges: start 15 to 25 °C, room 18 to
+  24 °C, cold water 13 to 18 °C, heater rise 0.15 to 0.6, probe lag 5 to 90, and delay 0 to 63. With
+  the default settings, 998 make a good batch, against 425 with no trial. One of the other two
+  passes 50 °C while melting, and one stops. The test asks for 950.
+
 ## What's proved
 For every reading and target that 64 bits can hold, and every tuning and recipe, these hold of a
 `Controller`, and of a `Pid`, a `Relay` or a `Progress` that's used alone:
 - **Limits.** The output stays within its limits, under manual control too. Over each cycle, so does
   the heater's on-time, to within a tick.
 - **Arithmetic.** Nothing overflows or panics, in the controller or the vat.
-- **The three terms.** In automatic, the output is their sum, rounded and limited. The derivative
-  follows every reading, under manual control too. A `Controller` aims at its current stage's
-  target.
+- **The three terms.** In automatic, outside a trial, the output is their sum, rounded and limited.
+  The derivative follows every reading, under manual control too, except that a trial's success
+  clears it. A `Controller` aims at its current stage's target.
 - **Windup.** On a tick whose output is at a limit, the integral doesn't move toward that limit,
   with one exception: as cooling ends or is abandoned, a `Controller` sets it back to the lower
   limit, even if the output is there. With the same exception, it doesn't move the way that an
@@ -104,14 +173,19 @@ For every reading and target that 64 bits can hold, and every tuning and recipe,
   start, whatever the readings or the operator do meanwhile. It comes in one piece at the start, and
   what rounding leaves over is carried to the next cycle.
 - **The stages.** Each reading counts once, whatever the operator does, unless the controller is
-  stopped. No stage is skipped. Each ends at its first full run of readings, and no sooner, unless a
-  stop abandons the batch. The cooler is on exactly while cooling.
+  stopped or the reading is a trial's. No stage is skipped. Each ends at its first full run of
+  readings, and no sooner, unless a stop abandons the batch. The cooler is on exactly while cooling.
 - **Readiness.** Chocolate is called ready only after a full run of readings at each of the three
   temperatures in turn, all after any stop, and with no full run that's too warm or too cold since
-  it cooled. Readings that keep to the recipe do make it ready, unless they stop the controller.
+  it cooled. Readings that keep to the recipe do make it ready, unless they stop the controller or
+  a trial takes them.
 - **Stops.** A `Controller` stops exactly when a full run of readings has counted toward a stop, and
   stays stopped until control is given back. Meanwhile the cooler is off, nothing is ready, and the
   output is at the lower limit unless the operator sets it.
+- **Trials.** One ends within its time limit, and its output is above the lower limit for no longer
+  than its heat limit. Meanwhile the cooler is off, and no reading counts toward a stage. It's
+  refused, and it fails, exactly as given above. It never succeeds before a reading is 1 °C above
+  its first. The gains change only as a trial succeeds, and the rest of the tuning never does.
 - **Work.** A tick always ends, and allocates nothing.
 
 The proofs stop at the readings. They don't say that the chocolate is at the temperature that was
@@ -123,12 +197,13 @@ moves away from it, or that a noisy thermometer throws from side to side.
   floating-point controller.
 - The vat's physics, that the default gains temper its chocolate well, and that the defaults are the
   numbers given above.
+- That a trial ever succeeds, how it measures, and that the gains it finds are good.
 - That a stop comes soon enough to save the simulated chocolate, and that a ready batch isn't
   overheated by a hand-back after up to 20 seconds at any setting.
 - That a tick's work is constant. It has no loops. test/thousand_batches.stet times 1,000 batches of
   5,000 ticks, in varied vats and with wild readings mixed in, which take about 0.15 s.
   test/largest_settings.stet times a batch whose cycle, stages and wait for a stop are each a
-  million ticks long.
+  million ticks long, and a trial that lasts for millions.
 
 ## What's checked at run time
 A setting's range, such as `low <= high`, is checked where you build it, and panics if it's wrong.
