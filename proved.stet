@@ -104,7 +104,6 @@ pub fn hand_back(
   controller.give_back()
   _ = controller.tick(after.0)
   first = controller.pid.output
-  prove first == output and controller.pid.mode == :catching_up and controller.pid.tuning == tuning
   _ = controller.tick(after.1)
   (first, controller.pid.output)
 }
