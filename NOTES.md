@@ -1,9 +1,10 @@
 # Notes
 
 ## Open questions
-- Should a trial's heat limit bound the heater itself? It's taken to count ticks of output, and the
-  relay works as usual, so the heater finishes its cycle. With a limit of 5 and a cycle of 10, it's
-  on for 10 ticks.
+- On a shared circuit, may the heater ever give up some of its share so that the cooler can run? It's
+  taken that it may not, because of rule 5. So a lower limit or an operator's setting that leaves no
+  gap longer than two pauses keeps the cooler off, and the batch may never cool. With a cycle of 10,
+  that's 60% or more at a pause of 2, and 10% or more at a pause of 5.
 
 ## Rules that must always hold
 1. The heater is never asked for more or less than the limits that I set.
@@ -25,8 +26,16 @@
     longer than its heat limit.
 12. My gains change only when a trial succeeds, and the rest of my tuning never does.
 13. While a trial runs, the cooler is off and no reading counts toward a stage.
+14. On a shared circuit, the heater and the cooler are never on together.
+15. On a shared circuit, neither comes on until the other has been off for the whole pause.
 
 ## Other rules
+- A shared circuit's pause is from 0 to one less than the cycle. Any other panics as the controller
+  is made.
+- On a shared circuit, the heater works as it would alone, and the cooler gives way. While cooling,
+  it's on for each tick that's more than a pause after the heater was last on, and more than a pause
+  before the next cycle starts. That's so even if the next cycle turns out to have no heat, since a
+  reading or the operator could still ask for all of it.
 - The integral may move away from a limit that the output is at. Otherwise a controller with only
   an integral gain couldn't leave its lower limit on a small error.
 - The stages and the cooler go by the readings, even while the operator has the heater, unless the
@@ -53,6 +62,8 @@
   there has been a reading, the operator has taken over, the limits are equal.
 - A trial is running from when it's asked for, so the operator can interrupt it before any reading.
 - While a trial runs, the mode is automatic. The output is at the lower limit on its last tick.
+- A trial's heat limit counts ticks of output, and the heater finishes its cycle. With a limit of 5
+  and a cycle of 10, it's on for 10 ticks.
 - A trial's success clears the derivative term, which was worked out with the old gain.
 - If a trial's readings make no sense as a vat's, or call for a gain above 1,000,000, it hasn't
   measured the vat. It goes on, without heating, until it has or it fails.

@@ -518,7 +518,6 @@ test "a trial that sees no rise keeps to its heat limit, and runs out of time" {
   expect ticks_heated == min(heat_limit, time_limit - 1)
 }
 
-// NOTES.md has an open question about this.
 test "the heater finishes its cycle after a trial's heat limit" {
   var controller = Controller(), drawing = ""
   controller.start_trial(heat_limit: 5)
