@@ -4,6 +4,7 @@ pub module
 
 must not panic
 
+import ./circuit
 import ./controller
 import ./pid
 import ./pulse
@@ -28,6 +29,8 @@ pub type OutsideLimits = pid.OutsideLimits
 
 pub type CycleTicks = relay.CycleTicks
 pub type Relay = relay.Relay
+
+pub type SharedCircuit = circuit.SharedCircuit
 
 pub type Stage = stages.Stage
 pub type RecipeCelsius = stages.RecipeCelsius
