@@ -1,6 +1,7 @@
-// Joins the watchdog, any trial, the stages, the PID controller and the heater's relay: a reading
-// goes in, and the settings of both relays come out.
+// Joins the watchdog, any trial, the stages, the PID controller, the heater's relay and any
+// interlock: a reading goes in, and the settings of both relays come out.
 
+import ./circuit { Interlock, SharedCircuit }
 import ./pid { OutsideLimits, Pid, Tuning }
 import ./pulse { Pulse, TrialTicks }
 import ./relay { CycleTicks, Relay }
@@ -15,6 +16,7 @@ pub type Controller {
   pub readonly heater: Relay,
   pub readonly watchdog: Watchdog,
   internal readonly trial: Trial? = none,
+  internal readonly interlock: Interlock?,  // on a shared circuit
 
   // Whether the thermometer has seemed stuck since control was last given back.
   pub readonly is_stopped: Bool = false,
@@ -52,17 +54,27 @@ pub fn Controller.new(
   tuning: Tuning = Tuning {},
   cycle_ticks: CycleTicks = 10,
   stop_ticks: StopTicks = 300,
+  shared_circuit: SharedCircuit? = none,
 ) -> Controller {
+  // A longer pause would leave the cooler no tick of any cycle.
+  require shared_circuit is not some(circuit) or circuit.pause_ticks < cycle_ticks
+
   claim result.progress == Progress(recipe)
   claim result.pid == Pid(tuning) and result.heater == Relay(cycle_ticks)
   claim result.watchdog == Watchdog(stop_ticks) and not result.is_stopped
   claim result.trial is none
+  claim if shared_circuit is some(circuit) {
+    result.interlock == Interlock(circuit)
+  } else {
+    result.interlock is none
+  }
 
   Controller {
     progress: Progress(recipe),
     pid: Pid(tuning),
     heater: Relay(cycle_ticks),
     watchdog: Watchdog(stop_ticks),
+    interlock: shared_circuit.map(circuit => Interlock(circuit)),
   }
 }
 
@@ -86,6 +98,7 @@ pub fn Controller.start_trial(
 
   claim @progress == old @progress and @pid == old @pid and @heater == old @heater
   claim @watchdog == old @watchdog and @is_stopped == old @is_stopped
+  claim @interlock == old @interlock
 
   if @trial is not none { fail :already_asked }
   if @watchdog.last_reading is not none { fail :already_read }
@@ -145,7 +158,16 @@ pub fn Controller.tick(edit self, reading: Celsius) -> Switches {
     or ((old self).is_on_trial() and @trial_status() == :succeeded)
 
   claim @heater.follows(old @heater, @pid.output, result.heater)
-  claim result.cooler == (@progress.stage == :cooling)
+
+  // The cooler is on for the whole cooling stage, except where a shared circuit has no room for it.
+  claim if old @interlock is some(was) {
+    @interlock is some(interlock)
+      and interlock.follows(was, result.heater)
+      and result.cooler
+        == (@progress.stage == :cooling and was.has_room(result.heater, @heater.ticks_left))
+  } else {
+    @interlock is none and result.cooler == (@progress.stage == :cooling)
+  }
 
   // The integral doesn't move toward a limit that the output is at, except that it's cleared as
   // cooling ends.
@@ -167,7 +189,7 @@ pub fn Controller.tick(edit self, reading: Celsius) -> Switches {
     if step is :adopt(gains) { @pid.set_gains(gains) }
     if trial.status is :failed(_) { @pid.take_over_at_low() }
     if is_stuck { @stop() }
-    return Switches { heater: @heater.tick(@pid.output), cooler: false }
+    return @switch_relays(@pid.output, wants_cooler: false)
   }
 
   was_cooling = @progress.stage == :cooling
@@ -181,7 +203,14 @@ pub fn Controller.tick(edit self, reading: Celsius) -> Switches {
 
   // The cooler runs for the whole stage, and the heater trims against it. Switching it by the
   // reading would set two loops against each other, both with a late thermometer.
-  Switches { heater: @heater.tick(demand), cooler: is_cooling }
+  @switch_relays(demand, wants_cooler: is_cooling)
+}
+
+fn Controller.switch_relays(edit self, demand: Percent, wants_cooler: Bool) -> Switches {
+  heater = @heater.tick(demand)
+  edit interlock = @interlock else return Switches { heater, cooler: wants_cooler }
+  may_cool = interlock.tick(heater, @heater.ticks_left)
+  Switches { heater, cooler: wants_cooler and may_cool }
 }
 
 fn Controller.stop(edit self) {
@@ -197,7 +226,7 @@ fn Controller.stop(edit self) {
 pub fn Controller.take_over(edit self, output: Percent) fails OutsideLimits {
   claim succeeds == (@pid.tuning.low <= output <= @pid.tuning.high)
   claim if succeeds { @pid.is_taken_over(old @pid, output) } else { @pid == old @pid }
-  claim @progress == old @progress and @heater == old @heater
+  claim @progress == old @progress and @heater == old @heater and @interlock == old @interlock
   claim @watchdog == old @watchdog and @is_stopped == old @is_stopped
   claim @trial
     == if succeeds and old @trial is some(trial) { trial.interrupted() } else { old @trial }
@@ -209,7 +238,7 @@ pub fn Controller.take_over(edit self, output: Percent) fails OutsideLimits {
 // Ends manual control, and any stop.
 pub fn Controller.give_back(edit self) {
   claim @pid.is_given_back(old @pid)
-  claim @progress == old @progress and @heater == old @heater
+  claim @progress == old @progress and @heater == old @heater and @interlock == old @interlock
   claim @watchdog == old @watchdog and @trial == old @trial and not @is_stopped
 
   @is_stopped = false

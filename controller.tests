@@ -1,3 +1,6 @@
+import sim
+import tasks
+
 import ./stages { Stage }
 import ./vat { Vat, VatSetup }
 
@@ -676,4 +679,91 @@ test "a trial makes a good batch with a capped heater and a longer cycle, and ke
 
   Tuning { low, high, smoothing_ticks, handover_step, .. } = kitchen.controller.pid.tuning
   expect low == 0 and high == 50 and smoothing_ticks == 8 and handover_step == 5
+}
+
+fn sharing(
+  pause_ticks: Int,
+  recipe: Recipe = Recipe {},
+  cycle_ticks: CycleTicks = 10,
+) -> Controller {
+  Controller(recipe, cycle_ticks: cycle_ticks, shared_circuit: SharedCircuit { pause_ticks })
+}
+
+// Draws a tick as # for the heater, c for the cooler, ! for both and . for neither.
+fn mark(switches: Switches) -> Str {
+  match (switches.heater, switches.cooler) {
+    (true, true) => "!"
+    (true, false) => "#"
+    (false, true) => "c"
+    (false, false) => "."
+  }
+}
+
+fn Controller.draw(edit self, readings: [Celsius]) -> Text {
+  var drawing = ""
+  for reading in readings { drawing.add(mark(@tick(reading))) }
+  drawing
+}
+
+const hasty = Recipe { dwell_ticks: 1 }
+
+test "on a shared circuit, the cooler waits for heat that came before cooling began" {
+  var controller = sharing(2, hasty)
+  controller.take_over(30)
+  expect controller.draw([40, 40, 40, 45]) == "###." and controller.progress.stage == :cooling
+  expect controller.draw([45]) == "." and controller.progress.stage == :cooling
+  expect controller.draw(List.filled(15, 45)) == "ccc..###..ccc.."
+}
+
+test "it waits for a trial's heat too" {
+  var controller = sharing(2, hasty)
+  controller.start_trial()
+  expect controller.draw(List.filled(9, 20) + [45]) == "##########"
+  expect controller.draw([45]) == "." and controller.progress.stage == :cooling
+  expect controller.draw([45, 45]) == ".c"
+}
+
+test "on a shared circuit, the heater keeps its cycles when cooling ends" {
+  var controller = sharing(2, hasty)
+  controller.take_over(0)
+  expect controller.draw([45, 40, 35, 30]) == "cccc"
+  expect controller.draw([27]) == "." and controller.progress.stage == :holding
+  controller.take_over(100)
+  expect controller.draw(List.filled(15, 31.5)) == ".....##########"
+}
+
+test "full power that's set at the last moment of a cooling cycle is all delivered" {
+  var controller = sharing(2, hasty)
+  expect controller.draw(List.filled(10, 45)) == "cccccccc.."
+  controller.take_over(100)
+  expect controller.draw(List.filled(10, 45)) == "##########"
+}
+
+test "a pause has to be 0 or more, and shorter than a cycle" {
+  (cycle_ticks, pause_ticks, is_accepted) = each(
+    (10, 0, true),
+    (10, 9, true),
+    (10, -1, false),
+    (10, 10, false),
+    (1, 0, true),
+    (1, 1, false),
+  )
+
+  sim.allow_panics(1)
+  made: Controller? = tasks.isolated(() => sharing(pause_ticks, cycle_ticks: cycle_ticks)) catch _ {
+    none
+  }
+
+  expect (made is not none) == is_accepted
+}
+
+test "with no shared circuit, the heater is on for 69 of the cooler's 669 ticks" {
+  var controller = Controller(), vat = Vat(), drawing = ""
+  for _ in 0..3600 {
+    switches = controller.tick(vat.reading())
+    vat.tick(switches)
+    drawing.add(mark(switches))
+  }
+
+  expect drawing.count("!") == 69 and drawing.count("c") == 669 - 69
 }
