@@ -767,3 +767,77 @@ test "with no shared circuit, the heater is on for 69 of the cooler's 669 ticks"
 
   expect drawing.count("!") == 69 and drawing.count("c") == 669 - 69
 }
+
+// Runs the default vat until it's ready, and draws its ticks.
+fn draw_batch(fresh: Controller) -> Text {
+  var controller = copy fresh, vat = Vat(), drawing = ""
+  while not controller.progress.is_ready() and drawing.size < 7200 {
+    switches = controller.tick(vat.reading())
+    vat.tick(switches)
+    drawing.add(mark(switches))
+  }
+
+  drawing
+}
+
+test "a shared circuit leaves melting as it was, and never has both relays within a pause" {
+  pause_ticks = each(0..10)
+  var shared = Kitchen { controller: sharing(pause_ticks), vat: Vat() }, separate = Kitchen()
+  for _ in 0..800 {
+    shared.tick()
+    separate.tick()
+    expect shared.stage() == :melting and shared.vat == separate.vat
+    expect shared.controller.pid == separate.controller.pid
+  }
+
+  shared.tick()
+  expect shared.stage() == :cooling
+
+  drawing = draw_batch(sharing(pause_ticks))
+  expect drawing.contains("c") and not drawing.contains("!")
+  for too_few in 0..pause_ticks {
+    gap = ".".repeat(too_few)
+    expect not drawing.contains("#{gap}c") and not drawing.contains("c{gap}#")
+  }
+}
+
+test "a longer pause makes the default batch take longer" {
+  (pause_ticks, ready_at) = each((0, 1799), (2, 1902), (9, 3029))
+  expect draw_batch(sharing(pause_ticks)).size == ready_at
+}
+
+test "the default vat makes a good batch on a shared circuit, with any pause" {
+  var kitchen = Kitchen { controller: sharing(each(0..10)), vat: Vat() }
+  kitchen.expect_ready_and_steady()
+}
+
+test "milk and white chocolate are tempered on a shared circuit too" {
+  recipe = each(
+    Recipe { melt: 45, cool: 26, hold: 29.5, spoils_above: 32 },
+    Recipe { melt: 40, cool: 25, hold: 28.5, spoils_above: 31 },
+  )
+
+  var kitchen = Kitchen { controller: sharing(each(0, 2, 9), recipe), vat: Vat() }
+  kitchen.expect_good_batch(4500)
+}
+
+test "a trial ends on the same tick, with the same gains, on a shared circuit" {
+  var shared = Kitchen { controller: sharing(2), vat: Vat() }, separate = Kitchen()
+  shared.controller.start_trial()
+  separate.controller.start_trial()
+  while separate.controller.trial_status() == :running {
+    shared.tick()
+    separate.tick()
+    expect shared.controller.trial_status() == separate.controller.trial_status()
+  }
+
+  expect shared.controller.trial_status() == :succeeded
+  expect shared.controller.pid.tuning == separate.controller.pid.tuning
+}
+
+test "a lower limit that leaves the cooler no room keeps a batch from cooling" {
+  (pause_ticks, cools) = each((4, true), (5, false))
+  shared_circuit = SharedCircuit { pause_ticks }
+  drawing = draw_batch(Controller(tuning: Tuning { low: 10 }, shared_circuit: shared_circuit))
+  expect drawing.contains("c") == cools
+}

@@ -1,22 +1,32 @@
-// Learns the gains of a thousand different vats. At least 950 have to go on to make a good batch.
+// Learns the gains of a thousand different vats. At least 950 have to go on to make a good batch,
+// both with no shared circuit and with each pause that one can have.
 import random
-import tempering { Celsius, Controller, Stage, Vat, VatSetup }
+import tempering { Celsius, Controller, SharedCircuit, Stage, Vat, VatSetup }
 
 const vats = 1000
 const needed = 950
 
 fn main() -> u8 {
+  if not are_enough_good("no shared circuit", none) { return 1 }
+  for pause_ticks in 0..10 {
+    if not are_enough_good("a pause of {pause_ticks}", SharedCircuit { pause_ticks }) { return 1 }
+  }
+
+  0
+}
+
+fn are_enough_good(label: Str, circuit: SharedCircuit?) -> Bool {
   var good = 0
   for seed in 0..vats {
-    if fault_in(draw_vat(seed)) is some(fault) {
+    if fault_in(draw_vat(seed), circuit) is some(fault) {
       Console.print("vat {seed}: {fault}")
     } else {
       good += 1
     }
   }
 
-  Console.print("{good} of {vats} batches were good")
-  if good >= needed { 0 } else { 1 }
+  Console.print("{good} of {vats} batches were good with {label}")
+  good >= needed
 }
 
 fn draw_vat(seed: Int) -> VatSetup {
@@ -32,8 +42,9 @@ fn draw_vat(seed: Int) -> VatSetup {
 }
 
 // Runs a trial and its batch, and judges them by the chocolate's true temperature.
-fn fault_in(setup: VatSetup) -> Text? {
-  var controller = Controller(), vat = Vat(setup), ready_at: Int? = none, tick = 0
+fn fault_in(setup: VatSetup, circuit: SharedCircuit?) -> Text? {
+  var controller = Controller(shared_circuit: circuit), vat = Vat(setup)
+  var ready_at: Int? = none, tick = 0
   controller.start_trial() catch e { return "{e}" }
 
   while tick < if ready_at is some(at) { at + 1800 } else { 7200 } {
