@@ -841,3 +841,29 @@ test "a lower limit that leaves the cooler no room keeps a batch from cooling" {
   drawing = draw_batch(Controller(tuning: Tuning { low: 10 }, shared_circuit: shared_circuit))
   expect drawing.contains("c") == cools
 }
+
+type ShortCycle = Int where 1 <= it <= 8
+
+// Perhaps a setting from the operator, and then a few readings at one stage's target.
+data Spell { output: Percent?, stage: Stage, ticks: ShortCycle }
+
+test "while cooling, the cooler has exactly the ticks that are a pause clear of any heat" (
+  cycle_ticks: ShortCycle,
+  spells: List<Spell>,
+) {
+  pause_ticks = each(0..cycle_ticks)
+  var controller = sharing(pause_ticks, hasty, cycle_ticks), drawing = ""
+  for spell in spells {
+    if spell.output is some(output) { controller.take_over(output) } else { controller.give_back() }
+    for _ in 0..spell.ticks {
+      switches = controller.tick(hasty.target(spell.stage))
+      is_clear = not switches.heater
+        and not drawing.last_bytes(pause_ticks).contains("#")
+        and drawing.size % cycle_ticks < cycle_ticks - pause_ticks
+
+      expect switches.cooler == (is_clear and controller.progress.stage == :cooling)
+      if switches.heater { expect not drawing.last_bytes(pause_ticks).contains("c") }
+      drawing.add(mark(switches))
+    }
+  }
+}

@@ -2,12 +2,14 @@
 
 must not panic
 
+import ./circuit { SharedCircuit }
 import ./controller { Controller }
-import ./pid { Mode, OutsideLimits }
+import ./pid { Mode, OutsideLimits, Tuning }
 import ./pulse { TrialTicks }
-import ./relay { Relay, is_within_a_tick }
+import ./relay { CycleTicks, Relay, is_within_a_tick }
 import ./stages { Progress, Recipe, Stage }
 import ./units { Celsius, Percent, Switches }
+import ./watchdog { StopTicks }
 
 // Runs one whole cycle, with a new demand on every tick, and counts the ticks that the relay is on.
 pub fn run_relay_cycle(edit relay: Relay, demands: [Percent]) -> Int {
@@ -263,6 +265,104 @@ pub fn run_trial(
 // Whether a reading before `end` is a degree or more above the first.
 spec fn has_risen(events: [Event], end: Int) -> Bool {
   end <= events.size and any at in 0..end { events[at].reading >= events[0].reading + 1 }
+}
+
+// Everything else that a program can choose before the first reading.
+pub data Settings {
+  recipe: Recipe,
+  tuning: Tuning,
+  cycle_ticks: CycleTicks,
+  stop_ticks: StopTicks,
+  trial_limits: (TrialTicks, TrialTicks)?,
+}
+
+fn start(settings: Settings, circuit: SharedCircuit?) -> Controller {
+  require circuit is not some(shared) or shared.pause_ticks < settings.cycle_ticks
+
+  Settings { recipe, tuning, cycle_ticks, stop_ticks, trial_limits } = settings
+  var controller = Controller(recipe, tuning, cycle_ticks, stop_ticks, circuit)
+  if trial_limits is some((time_limit, heat_limit)) {
+    controller.start_trial(time_limit, heat_limit) catch _ {}
+  }
+
+  controller
+}
+
+// Runs a new controller on a shared circuit through any readings, with any meddling by the
+// operator. Returns each tick's switches.
+pub fn run_shared(settings: Settings, circuit: SharedCircuit, events: [Event]) -> List<Switches> {
+  require circuit.pause_ticks < settings.cycle_ticks
+
+  spec pause = circuit.pause_ticks
+
+  claim result.size == events.size
+
+  // The breaker never trips: the relays are never on together, or within a pause of each other.
+  claim every switches in result { not (switches.heater and switches.cooler) }
+  claim are_apart(result, pause)
+
+  var controller = start(settings, circuit), log = List<Switches>()
+  for done, event in events {
+    invariant log.size == done and are_apart(log, pause)
+
+    // The cooler's wait lasts for a pause after all the heat so far.
+    invariant controller.interlock is some(interlock)
+      and interlock.pause_ticks == pause
+      and every at in 0..done {
+        if log[at].heater { at + pause < done + interlock.ticks_to_wait }
+      }
+
+    // Once the cooler has run, there's no heat until a cycle that starts over a pause later.
+    invariant every at in 0..done {
+      if log[at].cooler and at + pause >= done {
+        controller.heater.on_ticks_left == 0 and at + pause < done + controller.heater.ticks_left
+      }
+    }
+
+    log.push(apply(edit controller, event))
+  }
+
+  log
+}
+
+// Whether every tick of the heater's is more than a pause from every tick of the cooler's.
+spec fn are_apart(log: [Switches], pause: Int) -> Bool {
+  every heated in 0..log.size {
+    every cooled in 0..log.size {
+      if log[heated].heater and log[cooled].cooler {
+        heated + pause < cooled or cooled + pause < heated
+      }
+    }
+  }
+}
+
+// Gives the same events to a new controller on a shared circuit, and to one that isn't. Returns
+// whether they always agreed, except that the first may have left the cooler off while cooling.
+pub fn run_side_by_side(settings: Settings, circuit: SharedCircuit, events: [Event]) -> Bool {
+  require circuit.pause_ticks < settings.cycle_ticks
+
+  claim result
+
+  var shared = start(settings, circuit), separate = start(settings, none)
+  for event in events {
+    invariant are_in_step(shared, separate) and separate.interlock is none
+
+    (ours, theirs) = (apply(edit shared, event), apply(edit separate, event))
+    if not are_in_step(shared, separate) or ours.heater != theirs.heater { return false }
+    if ours.cooler and separate.progress.stage != :cooling { return false }
+    if theirs.cooler != (separate.progress.stage == :cooling) { return false }
+  }
+
+  true
+}
+
+fn are_in_step(one: Controller, other: Controller) -> Bool {
+  one.progress == other.progress
+    and one.pid == other.pid
+    and one.heater == other.heater
+    and one.watchdog == other.watchdog
+    and one.trial == other.trial
+    and one.is_stopped == other.is_stopped
 }
 
 // The kinds of run that can end a stage.
