@@ -867,3 +867,16 @@ test "while cooling, the cooler has exactly the ticks that are a pause clear of 
     }
   }
 }
+
+test "the README's slow vat and capped heater make good batches on a shared circuit" {
+  (setup, tuning, cycle_ticks) = each<(VatSetup, Tuning, CycleTicks)>(
+    (slow_vat, Tuning {}, 10),
+    (VatSetup { heater_rise: 0.6, probe_lag_ticks: 60, delay_ticks: 40 }, Tuning { high: 50 }, 20),
+  )
+
+  circuit = SharedCircuit { pause_ticks: each(0, 2, cycle_ticks - 1) }
+  var controller = Controller(tuning: tuning, cycle_ticks: cycle_ticks, shared_circuit: circuit)
+  controller.start_trial()
+  var kitchen = Kitchen { controller, vat: Vat(setup) }
+  kitchen.expect_ready_and_steady()
+}

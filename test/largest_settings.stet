@@ -1,7 +1,7 @@
 // Runs a batch whose gains, cycle, stages and wait for a stop are all huge. A tick whose work grew
-// with a setting, or with how long a stage had lasted, would take hours over it. Then runs a trial
-// that's as large.
-import tempering { Celsius, Controller, Recipe, Stage, Tuning }
+// with a setting, or with how long a stage had lasted, would take hours over it. Then runs it on
+// a shared circuit with the longest pause, and a trial that's as large.
+import tempering { Celsius, Controller, Recipe, SharedCircuit, Stage, Tuning }
 
 const million = 1_000_000
 const time_allowed = 10s
@@ -24,8 +24,13 @@ const stages: List<(Stage, Celsius)> = [
 ]
 
 fn main() -> u8 {
-  if fault() is some(reason) {
+  if fault(none) is some(reason) {
     Log.line("the largest batch failed: {reason}")
+    return 1
+  }
+
+  if fault(SharedCircuit { pause_ticks: million - 1 }) is some(reason) {
+    Log.line("the largest batch failed on a shared circuit: {reason}")
     return 1
   }
 
@@ -37,9 +42,9 @@ fn main() -> u8 {
   0
 }
 
-fn fault() -> Text? {
+fn fault(circuit: SharedCircuit?) -> Text? {
   started = Clock.monotonic()
-  var controller = Controller(recipe, tuning, million, million)
+  var controller = Controller(recipe, tuning, million, million, circuit)
   for (stage, reading) in stages {
     for tick in 0..million {
       if controller.progress.stage != stage { return "{stage} isn't the stage at its tick {tick}" }
