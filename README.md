@@ -35,7 +35,7 @@ The demo charts a whole batch, in which an operator steps in:
 ## Using it
 | Call | What it does |
 |-|-|
-| `Controller(recipe, tuning, cycle_ticks, stop_ticks)` | Each is optional. The defaults are dark chocolate, gains for the simulated vat, a cycle of 10 ticks, and a stop after 300 stuck readings. |
+| `Controller(recipe, tuning, cycle_ticks, stop_ticks, shared_circuit)` | Each is optional. The defaults are dark chocolate, gains for the simulated vat, a cycle of 10 ticks, a stop after 300 stuck readings, and no shared circuit. |
 | `tick(reading)` | Takes any reading in °C, and returns both relays' settings. Keep calling it under manual control. |
 | `take_over(percent)` | Holds the heater's share at that setting, from the next cycle. It fails if that's outside the limits. |
 | `give_back()` | Returns to automatic, and ends any stop. The output starts at the operator's, and moves by at most `handover_step` (5%) a tick until it meets the controller's. |
@@ -56,10 +56,10 @@ work alone.
 
 **The stages.** It melts at 45 °C, cools to 27 °C and holds at 31.5 °C. Melting and cooling each end
 after 120 readings in a row within 0.5 °C of the target, and the same run while holding makes the
-chocolate ready. The cooler is on for the whole cooling stage. While holding, 10 readings in a row
-above 34 °C start the batch again. So do 120 in a row below 24.5 °C, since the chocolate has set:
-that's a dwell's worth, more than `cold_margin` (2 °C) below the lowest reading that cooling
-accepts. A `Recipe` sets all of those numbers.
+chocolate ready. The cooler is on for the whole cooling stage, unless it shares a circuit. While
+holding, 10 readings in a row above 34 °C start the batch again. So do 120 in a row below 24.5 °C,
+since the chocolate has set: that's a dwell's worth, more than `cold_margin` (2 °C) below the lowest
+reading that cooling accepts. A `Recipe` sets all of those numbers.
 
 **Choosing `handover_step`.** The heater takes a new share only once a cycle, so it gets a cycle's
 worth of steps at once: up to 50% by default, and the whole ramp with a cycle of 20 ticks. A small
@@ -84,6 +84,39 @@ is broken:
 - A lower limit above 0% keeps heating while the controller is stopped.
 - A working thermometer can stop it too, by sitting just below the target. The default vat doesn't
   if it's left alone, but 9 of the 1,000 varied test batches do. They finish if `stop_ticks` is 600.
+
+## Sharing one circuit
+While cooling, the heater and the cooler are sometimes on together. If that would trip a breaker,
+say that they share a circuit:
+
+```stet
+import kitchen/tempering { Controller, SharedCircuit, Vat }
+
+fn main() {
+  var controller = Controller(shared_circuit: SharedCircuit { pause_ticks: 2 }), vat = Vat()
+  for _ in 0..3600 { vat.tick(controller.tick(vat.reading())) }
+  Console.print("ready: {controller.progress.is_ready()}")
+}
+```
+
+They're then never on in the same tick, and after a tick with either one on, the other stays off for
+at least the pause. The pause is 0 or more, and shorter than a cycle. Any other panics. A new
+controller takes both relays to have let go, so nothing waits on its first tick.
+
+The heater keeps its whole share, and the cooler gives way. It waits for a pause after the heater,
+and goes off for the last pause of every cycle, in case the next one starts with heat. So with a
+pause above 0, the cooler's relay switches every cycle. With a pause of 2, while cooling:
+
+    heater at 0%    cccccccc..cccccccc..    c is the cooler, and # is the heater
+    heater at 30%   ###..ccc..###..ccc..
+    heater at 60%   ######....######....
+
+**Keep the lower limit at 0%, or leave the cooler room.** It can't run in a gap that's no longer than
+two pauses, so a lower limit or an operator's setting can keep a batch from ever cooling. In the
+default vat, a lower limit of 10% does that with a pause of 5. A longer cycle leaves more room.
+
+The default batch is ready on tick 1,795 with no shared circuit, 1,799 with a pause of 0, 1,902 with
+a pause of 2, and 3,029 with a pause of 9. Each of those is good, in the sense given below.
 
 ## Learning a vat's gains
 The default gains suit one vat. For another, ask for a trial before the first reading.
@@ -149,7 +182,8 @@ ever passing 50 °C, stopping or restarting.
 - test/thousand_trials.stet draws 1,000 vats evenly from these ranges: start 15 to 25 °C, room 18 to
   24 °C, cold water 13 to 18 °C, heater rise 0.15 to 0.6, probe lag 5 to 90, and delay 0 to 63. With
   the default settings, 998 make a good batch, against 425 with no trial. One of the other two
-  passes 50 °C while melting, and one stops. The test asks for 950.
+  passes 50 °C while melting, and one stops. On a shared circuit, 999 do, with each pause from 0 to
+  9. The test asks for 950.
 
 ## What's proved
 For every reading and target that 64 bits can hold, and every tuning and recipe, these hold of a
@@ -174,7 +208,13 @@ For every reading and target that 64 bits can hold, and every tuning and recipe,
   what rounding leaves over is carried to the next cycle.
 - **The stages.** Each reading counts once, whatever the operator does, unless the controller is
   stopped or the reading is a trial's. No stage is skipped. Each ends at its first full run of
-  readings, and no sooner, unless a stop abandons the batch. The cooler is on exactly while cooling.
+  readings, and no sooner, unless a stop abandons the batch. With no shared circuit, the cooler is on
+  exactly while cooling.
+- **A shared circuit.** The heater and the cooler are never on together, and neither comes on until
+  the other has been off for the whole pause. The cooler is off outside cooling, and while cooling
+  it's on for every tick that's a pause clear of the heater's last tick and of its next cycle. Given
+  the same readings and the same operator, everything else is as it would be with no shared circuit,
+  a trial included.
 - **Readiness.** Chocolate is called ready only after a full run of readings at each of the three
   temperatures in turn, all after any stop, and with no full run that's too warm or too cold since
   it cooled. Readings that keep to the recipe do make it ready, unless they stop the controller or
@@ -197,13 +237,16 @@ moves away from it, or that a noisy thermometer throws from side to side.
   floating-point controller.
 - The vat's physics, that the default gains temper its chocolate well, and that the defaults are the
   numbers given above.
+- That batches on a shared circuit are good, how long they take, and that a pause that's out of
+  range is rejected.
 - That a trial ever succeeds, how it measures, and that the gains it finds are good.
 - That a stop comes soon enough to save the simulated chocolate, and that a ready batch isn't
   overheated by a hand-back after up to 20 seconds at any setting.
 - That a tick's work is constant. It has no loops. test/thousand_batches.stet times 1,000 batches of
   5,000 ticks, in varied vats and with wild readings mixed in, which take about 0.15 s.
   test/largest_settings.stet times a batch whose cycle, stages and wait for a stop are each a
-  million ticks long, and a trial that lasts for millions.
+  million ticks long, with and without the longest pause, and a trial that lasts for millions.
 
 ## What's checked at run time
 A setting's range, such as `low <= high`, is checked where you build it, and panics if it's wrong.
+That a pause is shorter than the cycle is checked as the controller is made.
