@@ -1,0 +1,75 @@
+# Reviews
+
+## 2027-01-06, of 494b152
+Three bugs, all in how well a batch goes. No proved rule was seen to break.
+
+Everything ran from a separate program that imports the package, with
+`vat.tick(controller.tick(vat.reading()))` on each tick. Settings that aren't given are the defaults,
+and "good" is in the README's sense.
+
+### What was tried
+- The README's examples, its ready ticks and its counts of good batches, the demo, and both timed
+  scripts. All were as it says.
+- The same vats with and without a shared circuit, and with and without a trial. Also cycles of 1 to
+  60, lower and upper limits, short heat limits, milk chocolate, colder water, coarse thermometers,
+  and holds of 8 and 24 hours.
+- 9 million ticks on a shared circuit, with the wildest readings, the largest proportional and
+  derivative gains, and a meddling operator. Nothing panicked, and the relays always kept a pause
+  apart. Pauses that are out of range were rejected.
+
+### Bugs
+**1. A shared circuit keeps a good batch cooling forever.**
+- Input: `Controller(shared_circuit: SharedCircuit { pause_ticks: 2 })`, with no trial, and
+  `Vat(VatSetup { probe_lag_ticks: 40, delay_ticks: 60 })`, which is within the README's ranges.
+- Right answer: a good batch. With no shared circuit it's good, and ready on tick 2,710. The ticket
+  says that cooling "may take a little longer, but batches must still be good". The lower limit is
+  0%, so this isn't the open question in NOTES.md.
+- What it did: cooling began on tick 1,004, and hadn't ended by tick 86,400. The chocolate kept
+  swinging between 26.1 and 28.9 °C, with no stop or other warning. Pauses of 0 and 1 fail too.
+  Pauses of 3 to 9 are good, and so is every pause after a trial.
+- How often: 425 of the vats in test/thousand_trials.stet are good with no trial. A pause of 0 makes
+  21 of those bad, and a pause of 2 makes 9 bad, such as seed 40. Some bad ones become good.
+
+**2. A trial reports success with gains that can't melt the batch.**
+- Input: `Controller(tuning: Tuning { low: 10 })`, `start_trial(1800, 30)`, and the default vat,
+  which is at rest.
+- Right answer: gains that suit the vat, or a failure that keeps the old ones, since a trial succeeds
+  only when it has measured the vat. Each setting is fine alone. With no lower limit, this trial
+  finds 36.0, 0.120 and 1,080. With no trial, this lower limit makes a good batch.
+- What it did: it `succeeded`, and replaced the gains with 0.911, 0.000349 and 237. The batch was
+  still melting on tick 7,200, and had never passed 43.5 °C. With a heat limit of 40, it succeeded
+  with 7.65, 0.0108 and 543, and the controller stopped on tick 3,817.
+- How often: with each of those 1,000 vats starting at its room's temperature and a heat limit of
+  30, a lower limit of 3% takes the good batches from 983 to 699. Only 2 of those trials fail.
+
+**3. With the heater capped at 40%, the default vat is overcooled, and its thermometer is blamed.**
+- Input: `Controller(tuning: Tuning { high: 40 })` and the default vat, left alone.
+- Right answer: a good batch. That heater can reach all three temperatures: on a shared circuit with
+  a pause of 2, it makes a good batch by tick 3,328. And the README says that the default vat doesn't
+  stop if it's left alone.
+- What it did: it cooled through 27 °C and on down to 25.9 °C, stopped on tick 2,988 as if the
+  thermometer were stuck, and abandoned the batch. Giving control back each time led to 32 stops in
+  24 hours, and nothing was ever ready. With `stop_ticks` at a million, it stayed cooling at 25 °C.
+- How often: every whole cap from 26% to 41% stops, and so does 43%. A trial doesn't help at 30% or
+  40%. The README's own cap of 80% stops too, if the cold water is at 4 °C.
+
+### For the owner to decide
+Each of these keeps to the rules as they're written, but could hurt a user.
+1. **Should chocolate that sets while cooling be melted again?** The cold rule covers only holding.
+   In the default vat, take over at 0% on tick 900, and give back on tick 8,100. The cooler takes the
+   chocolate to 16.4 °C, with 6,912 readings below 24.5 °C. It's then warmed to 31.5 °C and called
+   ready on tick 8,938, without being melted. That's the harm that rule 10 was added to prevent.
+2. **Is a stop after 300 readings soon enough?** If the reading sticks at 20 °C from tick 700, the
+   default vat's chocolate reaches 55 °C. With a heater rise of 0.6 and a trial, it reaches 82 °C.
+   A reading that flickers between 31.40 and 31.41 never stops it, as the README warns: two hours
+   later the chocolate is at 93 °C, and called ready.
+3. **Should a working thermometer stop a batch this often?** After a trial, 24 of the 1,000 vats stop
+   by the end of an 8-hour hold, against 1 with the half-hour hold that's tested. With readings
+   rounded to 0.1 °C, 90 stop even with the half-hour hold.
+4. **Should a lower limit that keeps a batch from cooling be refused?** This adds to the question in
+   NOTES.md. Leaving the cooler room, as the README advises, isn't always enough. In the default vat,
+   12% with a pause of 4, and 9% with a pause of 7, each let it run, and are still cooling after 24
+   hours. Both are good with no shared circuit.
+5. **Should a new controller wait for a pause?** The ticket says no. But if a program replaces its
+   controller while cooling, or restarts, the heater can come on one tick after the cooler, even with
+   a pause of 2. That could trip the breaker.
