@@ -190,35 +190,34 @@ For every reading and target that 64 bits can hold, and every tuning and recipe,
 `Controller`, and of a `Pid`, a `Relay` or a `Progress` that's used alone:
 - **Limits.** The output stays within its limits, under manual control too. Over each cycle, so does
   the heater's on-time, to within a tick.
-- **Arithmetic.** Nothing overflows or panics, in the controller or the vat.
+- **Arithmetic.** Once the settings are accepted, nothing overflows or panics, in the controller or
+  the vat.
 - **The three terms.** In automatic, outside a trial, the output is their sum, rounded and limited.
   The derivative follows every reading, under manual control too, except that a trial's success
   clears it. A `Controller` aims at its current stage's target.
-- **Windup.** On a tick whose output is at a limit, the integral doesn't move toward that limit,
-  with one exception: as cooling ends or is abandoned, a `Controller` sets it back to the lower
-  limit, even if the output is there. With the same exception, it doesn't move the way that an
-  unfinished ramp is going.
+- **Windup.** The integral doesn't move toward a limit that the output is at, or the way that an
+  unfinished ramp is going. The one exception is that a `Controller` sets it back to the lower limit
+  as cooling ends or is abandoned.
 - **Handing back.** The operator's output holds until control is given back, and the first output
-  after that is the same. On that tick the integral moves toward it, as far as the three terms need,
-  unless it's at a limit. The output then ramps up or down by a whole `handover_step` a tick, or by
-  what's left, and the ramp ends exactly when it meets the controller's own output, even if a wild
-  reading is what made them meet. From then on it may move by any amount in a tick.
+  after that is the same. Unless that output is at a limit, the integral moves toward it on that
+  tick, as far as the three terms need. The output then ramps by a whole `handover_step` a tick, or
+  by what's left. The ramp ends exactly when it meets the controller's own output, even if a wild
+  reading made them meet. From then on the output may move by any amount in a tick.
 - **The relay.** Over each cycle, the heater's on-time is less than one tick from the demand at its
   start, whatever the readings or the operator do meanwhile. It comes in one piece at the start, and
   what rounding leaves over is carried to the next cycle.
 - **The stages.** Each reading counts once, whatever the operator does, unless the controller is
-  stopped or the reading is a trial's. No stage is skipped. Each ends at its first full run of
-  readings, and no sooner, unless a stop abandons the batch. With no shared circuit, the cooler is on
-  exactly while cooling.
-- **A shared circuit.** The heater and the cooler are never on together, and neither comes on until
-  the other has been off for the whole pause. The cooler is off outside cooling, and while cooling
-  it's on for every tick that's a pause clear of the heater's last tick and of its next cycle. Given
-  the same readings and the same operator, everything else is as it would be with no shared circuit,
-  a trial included.
+  stopped or the reading is a trial's. No stage is skipped. Melting and cooling each end at their
+  first full run of readings on target, and holding at its first that's too warm or too cold. Only a
+  stop ends one sooner. With no shared circuit, the cooler is on exactly while cooling.
+- **A shared circuit.** A controller never has the heater and the cooler on together, and turns
+  neither on until the other has been off for the whole pause. The cooler is off outside cooling.
+  While cooling, it's on except during heat, for a pause after heat, and for the last pause of each
+  cycle. Given the same readings and the same operator, nothing else changes, even in a trial.
 - **Readiness.** Chocolate is called ready only after a full run of readings at each of the three
   temperatures in turn, all after any stop, and with no full run that's too warm or too cold since
-  it cooled. Readings that keep to the recipe do make it ready, unless they stop the controller or
-  a trial takes them.
+  holding began. Readings that keep to the recipe do make it ready, unless they stop the controller
+  or a trial takes them.
 - **Stops.** A `Controller` stops exactly when a full run of readings has counted toward a stop, and
   stays stopped until control is given back. Meanwhile the cooler is off, nothing is ready, and the
   output is at the lower limit unless the operator sets it.
@@ -228,20 +227,32 @@ For every reading and target that 64 bits can hold, and every tuning and recipe,
   its first. The gains change only as a trial succeeds, and the rest of the tuning never does.
 - **Work.** A tick always ends, and allocates nothing.
 
-The proofs stop at the readings. They don't say that the chocolate is at the temperature that was
-read, that it ever reaches a target, or that a ramp ever ends. One can keep missing an output that
-moves away from it, or that a noisy thermometer throws from side to side.
+Those rules don't cover these:
+- **The chocolate itself.** The proofs stop at the readings. They don't say that the chocolate is at
+  the temperature that was read, or that it ever reaches a target. A shared circuit changes the
+  readings from cooling on, so a batch that's good without one may not be good with one.
+- **Chocolate that sets while cooling.** Readings count as too cold only while holding. So it can be
+  warmed again and called ready, without being melted.
+- **The rest of a cycle.** The output is what the heater is asked for, and the heater takes it only
+  as a cycle starts. So it can stay on after a stop, a take-over or a trial's heat limit.
+- **An earlier controller's relays.** On a shared circuit, keep both relays off for the pause
+  yourself before a new controller's first tick.
+- **That a ramp ever ends.** One can keep missing an output that moves away from it, or that a noisy
+  thermometer throws from side to side.
 
 ## What's only tested
 - That the proved formulas for the three terms are the textbook's, by comparison with a
   floating-point controller.
 - The vat's physics, that the default gains temper its chocolate well, and that the defaults are the
   numbers given above.
-- That batches on a shared circuit are good, how long they take, and that a pause that's out of
-  range is rejected.
-- That a trial ever succeeds, how it measures, and that the gains it finds are good.
-- That a stop comes soon enough to save the simulated chocolate, and that a ready batch isn't
-  overheated by a hand-back after up to 20 seconds at any setting.
+- That batches on a shared circuit are good, in the default vat or after a trial, and how long they
+  take. Also that a pause that's out of range is rejected.
+- That a trial ever succeeds, how it measures, and that the gains it finds are good in the vats given
+  above. REVIEWS.md has a trial that succeeds with bad gains, and a shared circuit's bad batch.
+- That a stop saves a ready batch in the default vat, if the reading sticks just below the target.
+  If it sticks far below, the chocolate can overheat before the stop comes.
+- That a ready batch in the default vat isn't overheated by a hand-back after up to 20 seconds at
+  any setting.
 - That a tick's work is constant. It has no loops. test/thousand_batches.stet times 1,000 batches of
   5,000 ticks, in varied vats and with wild readings mixed in, which take about 0.15 s.
   test/largest_settings.stet times a batch whose cycle, stages and wait for a stop are each a
