@@ -16,6 +16,8 @@ and "good" is in the README's sense.
 - 9 million ticks on a shared circuit, with the wildest readings, the largest proportional and
   derivative gains, and a meddling operator. Nothing panicked, and the relays always kept a pause
   apart. Pauses that are out of range were rejected.
+- Trials in a default vat that was still warming from up to 2 minutes of heat, which all made good
+  batches. Hand-backs with up to 0.5 °C of noise, whose ramps all ended.
 
 ### Bugs
 **1. A shared circuit keeps a good batch cooling forever.**
@@ -41,6 +43,7 @@ and "good" is in the README's sense.
   with 7.65, 0.0108 and 543, and the controller stopped on tick 3,817.
 - How often: with each of those 1,000 vats starting at its room's temperature and a heat limit of
   30, a lower limit of 3% takes the good batches from 983 to 699. Only 2 of those trials fail.
+  With the default heat limit, it takes them only from 998 to 978.
 
 **3. With the heater capped at 40%, the default vat is overcooled, and its thermometer is blamed.**
 - Input: `Controller(tuning: Tuning { high: 40 })` and the default vat, left alone.
@@ -73,3 +76,12 @@ Each of these keeps to the rules as they're written, but could hurt a user.
 5. **Should a new controller wait for a pause?** The ticket says no. But if a program replaces its
    controller while cooling, or restarts, the heater can come on one tick after the cooler, even with
    a pause of 2. That could trip the breaker.
+6. **Should a stuck thermometer be caught during a ramp?** No reading counts toward a stop until the
+   ramp ends, so a gentle one puts the stop off. With a ready batch in the default vat, take over at
+   0%, give back, and stick the reading at 25 °C. The default step stops it after 321 ticks, and the
+   chocolate reaches 43 °C. A step of 0.1% takes 1,301 ticks, and it reaches 57 °C.
+7. **Is a warning enough for a reading that sticks on target?** If a ready batch's reading sticks at
+   31.6 °C, two hours later the chocolate is at 20.4 °C, and still called ready. The thermal cutout
+   that the README advises wouldn't catch that.
+8. **Should a stop turn the heater right off?** With a lower limit of 30% and a reading stuck at
+   20 °C, the default vat's chocolate is at 50 °C after 8 hours, though the controller has stopped.
