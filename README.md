@@ -213,7 +213,8 @@ For every reading and target that 64 bits can hold, and every tuning and recipe,
 - **A shared circuit.** A controller never has the heater and the cooler on together, and turns
   neither on until the other has been off for the whole pause. The cooler is off outside cooling.
   While cooling, it's on except during heat, for a pause after heat, and for the last pause of each
-  cycle. Given the same readings and the same operator, nothing else changes, even in a trial.
+  cycle. Given the same readings and the same operator, sharing a circuit changes only when the
+  cooler runs, with or without a trial.
 - **Readiness.** Chocolate is called ready only after a full run of readings at each of the three
   temperatures in turn, all after any stop, and with no full run that's too warm or too cold since
   holding began. Readings that keep to the recipe do make it ready, unless they stop the controller
@@ -227,7 +228,7 @@ For every reading and target that 64 bits can hold, and every tuning and recipe,
   its first. The gains change only as a trial succeeds, and the rest of the tuning never does.
 - **Work.** A tick always ends, and allocates nothing.
 
-Those rules don't cover these:
+The proofs don't cover:
 - **The chocolate itself.** The proofs stop at the readings. They don't say that the chocolate is at
   the temperature that was read, or that it ever reaches a target. A shared circuit changes the
   readings from cooling on, so a batch that's good without one may not be good with one.
@@ -238,7 +239,7 @@ Those rules don't cover these:
 - **An earlier controller's relays.** On a shared circuit, keep both relays off for the pause
   yourself before a new controller's first tick.
 - **That a ramp ever ends.** One can keep missing an output that moves away from it, or that a noisy
-  thermometer throws from side to side.
+  thermometer throws from side to side. Until it ends, a stuck thermometer can't stop the controller.
 
 ## What's only tested
 - That the proved formulas for the three terms are the textbook's, by comparison with a
