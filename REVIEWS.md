@@ -85,3 +85,72 @@ Each of these keeps to the rules as they're written, but could hurt a user.
    that the README advises wouldn't catch that.
 8. **Should a stop turn the heater right off?** With a lower limit of 30% and a reading stuck at
    20 °C, the default vat's chocolate is at 50 °C after 8 hours, though the controller has stopped.
+
+## 2027-01-06, a second review, of b666c26
+Two more bugs, each from one bad reading. No proved rule was seen to break. The code is as it was for
+the review above, so its bugs still stand, and the numbers here go on from its numbers.
+
+Everything ran in the same way, from a separate program. Ticks count from 1, and "the 1,000 vats" are
+those in test/thousand_trials.stet.
+
+### What was tried
+- One wild reading, high or low, on each tick of a default batch or of a cycle, and with more
+  smoothing. Blips and noise during a trial. Whole batches with noisy or coarse thermometers.
+- The chocolate's true temperature from cooling on, which "good" mostly leaves out until it's ready.
+  After a trial, with true readings, no good batch went below 24.5 °C, or above 34 °C while holding.
+- Trials with cycles of 1 to 120, which each gave at least 971 good batches in the 1,000 vats. Trials
+  with short heat limits, and at ten ticks a second. Starts from 0 to 60 °C, and rooms from 5 to 32 °C.
+- Take-overs in each stage, at 0% to 100% and for up to half an hour. With the default step, the
+  default vat always ended up ready. Hand-back steps down to 0.01%, whose ramps all ended.
+- `Percent.of`, each part used alone with extreme numbers, and changing a controller's fields from
+  outside, which the compiler refuses.
+
+### Bugs
+**4. One reading that's too hot turns the heater full on, and can spoil a ready batch unnoticed.**
+- Input: `Controller(cycle_ticks: 20)` with a trial, and
+  `Vat(VatSetup { heater_rise: 0.6, probe_lag_ticks: 60, delay_ticks: 40 })`, which is within the
+  README's ranges. It's ready from tick 3,789. On tick 6,000 alone, the reading is 85 °C. A reading of
+  40 °C does the same.
+- Right answer: the chocolate stays near 31.5 °C, since no reading said that it was cold. Without the
+  bad reading, it never passes 31.6 °C from that tick on. The spec expects wild readings, and
+  controller.tests says that "a wild reading at any point doesn't spoil the batch".
+- What it did: the heater was on for 23 of the next 30 ticks, against 2 otherwise. The chocolate
+  reached 34.27 °C, and was above the recipe's 34 °C for 101 ticks. On tick 6,698 it was called ready
+  again, without being melted, and with no stop.
+- With every default, the harm is a stop. In the default vat, a reading of 85 °C on tick 2,403 stops
+  the controller on tick 3,042, and abandons the ready batch. That's rare: 7 of the first 3,999 ticks.
+- How often: with the default settings and a trial, 998 of the 1,000 vats are good. One reading of
+  85 °C, 600 ticks after each is ready, leaves 746 good: 151 stray by over 1 °C, and 101 stop. A
+  reading of −127 °C there leaves 967 good.
+
+**5. If a trial's first reading is a degree low, it reports success with gains that never cool.**
+- Input: `Controller()` with a trial, and the default vat, which is at rest at 20 °C. The first
+  reading is 19 °C, and all the others are true.
+- Right answer: gains that suit the vat, or a failure that keeps the old ones, since a trial succeeds
+  only when it has measured the vat. The same blip on the second reading does no harm: it finds 36.8,
+  0.125 and 1,085, and the batch is ready on tick 2,071. The README does ask for a settled
+  thermometer, but this one isn't drifting, and every later reading shows that the first was wrong.
+- What it did: it `succeeded` on tick 79, with 56.8, 0.873 and 369. Cooling began on tick 988, and
+  hadn't ended by tick 86,400. The chocolate kept swinging between 26.2 and 28.0 °C, with no warning.
+- How often: with each of the 1,000 vats starting at its room's temperature, that blip takes the good
+  batches from 998 to 53, and 541 pass 50 °C. None of those trials fails. Blips of up to 1.9 °C on
+  later readings took about 1 batch in 250 past 50 °C.
+
+### For the owner to decide
+9. **Should a good batch also have to stay below 34 °C while holding?** A slow thermometer can miss
+   an overshoot, and the README's sense of "good" allows one before the batch is ready. With no trial
+   and `VatSetup { heater_rise: 0.3, probe_lag_ticks: 90 }`, the chocolate is above 34 °C for 140
+   ticks, but no reading passes 33.6 °C. It's called ready on tick 2,748. Of the 425 vats that are good
+   with no trial, 53 are above 34 °C for 10 ticks or more. After a trial, none is.
+10. **Should the default gains cope with a noisy thermometer?** Add noise drawn evenly from −0.3 to
+    0.3 °C, which is inside the tolerance. The default vat is then held at 32.2 °C on average, and in
+    1,000 runs only 24 batches are good. With a trial, 990 are, and with noise of 0.1 °C, all are.
+    Readings that are 0.1 °C low and high by turns, low first, hold it at 32.0 °C, and it isn't ready
+    in 8 hours. The README doesn't say how much noise is too much.
+11. **Should a heat limit that's too short be blamed on the thermometer?** In the default vat,
+    `start_trial(1800, 20)` doesn't give enough heat for a degree. On tick 458 it fails as `stopped`,
+    which tells the operator to check a working thermometer. A heat limit of 21 makes a good batch.
+12. **Should a gentle ramp be allowed to overheat a melting batch?** With a `handover_step` of 0.1%,
+    take over the default vat at 0% after tick 100, and give back 5 ticks later. The ramp lasts 1,936
+    ticks, and the chocolate reaches 53.9 °C. The README gives a small step's cost as about 2 °C, for
+    a step of 1%.
