@@ -12,6 +12,8 @@ fn Kitchen.new(setup: VatSetup = VatSetup {}, recipe: Recipe = Recipe {}) -> Kit
 
 fn Kitchen.tick(edit self) { @vat.tick(@controller.tick(@vat.reading())) }
 
+fn Kitchen.misread(edit self, reading: Celsius) { @vat.tick(@controller.tick(reading)) }
+
 fn Kitchen.run(edit self, ticks: Int) {
   for _ in 0..ticks { @tick() }
 }
@@ -879,4 +881,35 @@ test "the README's slow vat and capped heater make good batches on a shared circ
   controller.start_trial()
   var kitchen = Kitchen { controller, vat: Vat(setup) }
   kitchen.expect_ready_and_steady()
+}
+
+// Gives a ready batch one wild reading, and judges the next 1,800 ticks.
+fn Kitchen.expect_to_hold_after(edit self, wild: Celsius) {
+  expect @controller.progress.is_ready()
+  @misread(wild)
+  for _ in 0..1800 {
+    @tick()
+    expect @is_near(31.5, 1)
+    expect @stage() == :holding and not @controller.is_stopped
+  }
+}
+
+test "one wild reading doesn't spoil ready chocolate in a vat with a strong heater" {
+  setup = VatSetup { heater_rise: 0.6, probe_lag_ticks: 60, delay_ticks: 40 }
+  var kitchen = Kitchen { controller: on_trial(cycle_ticks: 20), vat: Vat(setup) }
+  kitchen.run(each(6000..=6019) - 1)
+  kitchen.expect_to_hold_after(each(85, 40, 20, -127))
+}
+
+test "one wild reading doesn't lead to a stop in the default vat" {
+  var kitchen = Kitchen()
+  kitchen.run(2402)
+  kitchen.expect_to_hold_after(85)
+}
+
+test "a change that lasts is acted on by its second reading" {
+  var controller = Controller()
+  controller.feed(45, 2)
+  controller.feed(30, 2)
+  expect controller.pid.output == 100
 }

@@ -1,24 +1,39 @@
 // Learns the gains of a thousand different vats. At least 950 have to go on to make a good batch,
-// both with no shared circuit and with each pause that one can have.
+// with no shared circuit, with each pause that one can have, and with one false reading.
 import random
 import tempering { Celsius, Controller, SharedCircuit, Stage, Vat, VatSetup }
 
 const vats = 1000
 const needed = 950
 
+// Which one of a batch's readings is false.
+type Glitch =
+  | no_glitch
+  | hot_when_ready   // 85 C, 600 ticks after it's ready
+  | cold_when_ready  // -127 C, on the first tick of that same cycle
+
 fn main() -> u8 {
-  if not are_enough_good("no shared circuit", none) { return 1 }
+  var verdicts: List<Bool> = [
+    are_enough_good("no shared circuit"),
+    are_enough_good("one reading of 85 C", glitch: :hot_when_ready),
+    are_enough_good("one reading of -127 C", glitch: :cold_when_ready),
+  ]
+
   for pause_ticks in 0..10 {
-    if not are_enough_good("a pause of {pause_ticks}", SharedCircuit { pause_ticks }) { return 1 }
+    verdicts.push(are_enough_good("a pause of {pause_ticks}", SharedCircuit { pause_ticks }))
   }
 
-  0
+  if verdicts.has(false) { 1 } else { 0 }
 }
 
-fn are_enough_good(label: Str, circuit: SharedCircuit?) -> Bool {
+fn are_enough_good(
+  label: Str,
+  circuit: SharedCircuit? = none,
+  glitch: Glitch = :no_glitch,
+) -> Bool {
   var good = 0
   for seed in 0..vats {
-    if fault_in(draw_vat(seed), circuit) is some(fault) {
+    if fault_in(draw_vat(seed), circuit, glitch) is some(fault) {
       Console.print("vat {seed}: {fault}")
     } else {
       good += 1
@@ -27,6 +42,15 @@ fn are_enough_good(label: Str, circuit: SharedCircuit?) -> Bool {
 
   Console.print("{good} of {vats} batches were good with {label}")
   good >= needed
+}
+
+// What the thermometer reports on this tick. Ticks count from 1, and a cycle is 10 of them.
+fn Glitch.reading(self, truth: Celsius, tick: Int, ready_at: Int?) -> Celsius {
+  match self {
+    :hot_when_ready if ready_at is some(at) and tick == at + 600 => 85
+    :cold_when_ready if ready_at is some(at) and tick == (at + 599) / 10 * 10 + 1 => -127
+    else => truth
+  }
 }
 
 fn draw_vat(seed: Int) -> VatSetup {
@@ -42,15 +66,15 @@ fn draw_vat(seed: Int) -> VatSetup {
 }
 
 // Runs a trial and its batch, and judges them by the chocolate's true temperature.
-fn fault_in(setup: VatSetup, circuit: SharedCircuit?) -> Text? {
+fn fault_in(setup: VatSetup, circuit: SharedCircuit?, glitch: Glitch) -> Text? {
   var controller = Controller(shared_circuit: circuit), vat = Vat(setup)
   var ready_at: Int? = none, tick = 0
   controller.start_trial() catch e { return "{e}" }
 
   while tick < if ready_at is some(at) { at + 1800 } else { 7200 } {
     was_holding = controller.progress.stage == Stage.holding
-    vat.tick(controller.tick(vat.reading()))
     tick += 1
+    vat.tick(controller.tick(glitch.reading(vat.reading(), tick, ready_at)))
     if ready_at is none and controller.progress.is_ready() { ready_at = tick }
 
     if controller.trial_status() is :failed(reason) { return "the trial failed: {reason}" }
