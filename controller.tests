@@ -907,6 +907,28 @@ test "one wild reading doesn't lead to a stop in the default vat" {
   kitchen.expect_to_hold_after(85)
 }
 
+type Excess = Celsius where 2.1 <= it <= 1_000_000
+
+test "a lone wild reading never sets off a burst of heat" (at: BatchTick, excess: Excess) {
+  var calm = Kitchen()
+  calm.run(1 + at)
+  var misled = copy calm, extra_ticks = 0
+  error = each(excess, -excess)
+  for tick in 0..60 {
+    ours = misled.controller.tick(misled.vat.reading() + if tick == 0 { error } else { 0 })
+    theirs = calm.controller.tick(calm.vat.reading())
+
+    // It restarts a dwell, so a stage may last longer.
+    if misled.stage() != calm.stage() { break }
+    if ours.heater { extra_ticks += 1 }
+    if theirs.heater { extra_ticks -= 1 }
+    expect extra_ticks.abs() <= 1
+
+    misled.vat.tick(ours)
+    calm.vat.tick(theirs)
+  }
+}
+
 test "a change that lasts is acted on by its second reading" {
   var controller = Controller()
   controller.feed(45, 2)

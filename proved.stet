@@ -365,6 +365,53 @@ fn are_in_step(one: Controller, other: Controller) -> Bool {
     and one.is_stopped == other.is_stopped
 }
 
+// Runs a controller through events whose reading at `at` is wild, beside a twin that has one of its
+// neighbours there. Returns whether they always gave the same heat. The stages and the stop count
+// every reading, so the comparison ends if those part the two. A trial would just fail.
+pub fn run_past_wild_reading(controller: Controller, events: [Event], at: Int) -> Bool {
+  proved require 2 <= at < events.size - 1 and is_lone_and_wild(events, at)
+  proved require not controller.is_on_trial()
+
+  claim result
+
+  (before, wild, after) = (events[at - 1].reading, events[at].reading, events[at + 1].reading)
+
+  // The twin has the earlier neighbour, unless the later one begins a change the same way.
+  is_change = not are_close(before, after) and (wild > before) == (after > before)
+  neighbour = if is_change { after } else { before }
+
+  var misled = copy controller, twin = copy controller
+  for done, event in events {
+    invariant are_at_same_point(misled, twin)
+    invariant misled.pid == twin.pid and misled.heater == twin.heater
+
+    ours = apply(edit misled, event)
+    theirs =
+      apply(edit twin, if done == at { Event { ..event, reading: neighbour } } else { event })
+    if not are_at_same_point(misled, twin) { break }
+    if misled.pid.output != twin.pid.output or ours.heater != theirs.heater { return false }
+  }
+
+  true
+}
+
+// Whether this reading is over 2 C above or below both its neighbours, and the two before it agree.
+spec fn is_lone_and_wild(events: [Event], at: Int) -> Bool {
+  require 2 <= at < events.size - 1
+
+  (before, after) = (events[at - 1].reading, events[at + 1].reading)
+  are_close(events[at - 2].reading, before)
+    and not (min(before, after) - 2 <= events[at].reading <= max(before, after) + 2)
+}
+
+fn are_close(one: Celsius, other: Celsius) -> Bool {
+  -2000 <= i128(one.units) - other.units <= 2000
+}
+
+fn are_at_same_point(one: Controller, other: Controller) -> Bool {
+  one.progress.stage == other.progress.stage and one.is_stopped == other.is_stopped
+}
+
 // The kinds of run that can end a stage.
 type Run = on_target | too_warm | too_cold
 
