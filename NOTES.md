@@ -28,6 +28,7 @@
 13. While a trial runs, the cooler is off and no reading counts toward a stage.
 14. On a shared circuit, the heater and the cooler are never on together.
 15. On a shared circuit, neither comes on until the other has been off for the whole pause.
+16. A lone wild reading never sets off a burst of heat.
 
 ## Other rules
 - A shared circuit's pause is from 0 to one less than the cycle. Any other panics as the controller
@@ -52,8 +53,10 @@
   terms need to add up to it. If that output is at a limit, the integral stays as it was.
 - The ramp after manual control ends on the first tick that it meets the controller's own output.
   Until then it takes whole steps, and the integral doesn't move the way that the ramp is going.
-- A wild reading may end a ramp, by putting the controller's own output at the same limit. The
-  output can then go 100, 100, 0 or 0, 0, 100.
+- Two wild readings in a row may end a ramp, by putting the controller's own output at the same
+  limit. So may one, in a `Pid` that's used alone. The output can then jump to the other limit.
+- A reading that's within 2 °C of the one before it, or of the last trusted temperature, is trusted
+  at once. Otherwise the trusted temperature moves only as far as the last two readings both go.
 - A stage has no time limit of its own. One whose target is out of reach can wait forever.
 - A cycle's on-time comes in one piece at its start. What rounding leaves over goes to later cycles.
 - One reading that's off target restarts a stage's dwell, and the wait for the chocolate to be ready.

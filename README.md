@@ -68,6 +68,15 @@ about 2 °C, which can spoil a batch that's being held. At the default it's abou
 Whatever the step, the controller takes a setting between the limits as the heat that the vat needs,
 so handing back at 99% warms held chocolate more than at 100%: to about 33.4 °C.
 
+**Wild readings.** A lone reading that's more than 2 °C above or below both its neighbours doesn't
+move the heater. The controller steers by the last temperature that it trusted, until the next
+reading bears the jump out. So a change that lasts is acted on by its second reading.
+- Blips of 2 °C or less may be taken as true, and can still set off a burst of heat. So can two wild
+  readings in a row, or a wild first reading, which has nothing to be compared with.
+- The stages, the stop and a trial's failures count every reading as it came. So a wild one restarts
+  a dwell or the wait to be ready, and fails a trial.
+- A `Pid` that's used alone takes every reading as true.
+
 **A stuck thermometer.** A reading counts toward a stop if it's below the target, is no higher than
 the reading before it, and arrives while control is fully automatic: not manual, and not ramping
 back. The very first reading can count. One that doesn't count restarts the run, but a change of
@@ -83,7 +92,8 @@ is broken:
   Either can be called ready, and one that flickers below the target can burn the chocolate.
 - A lower limit above 0% keeps heating while the controller is stopped.
 - A working thermometer can stop it too, by sitting just below the target. The default vat doesn't
-  if it's left alone, but 9 of the 1,000 varied test batches do. They finish if `stop_ticks` is 600.
+  if it's left alone, but it can after a hand-back, and so can other vats. A larger `stop_ticks`
+  makes that rarer.
 
 ## Sharing one circuit
 While cooling, the heater and the cooler are sometimes on together. If that would trip a breaker,
@@ -194,15 +204,20 @@ For every reading and target that 64 bits can hold, and every tuning and recipe,
   the vat.
 - **The three terms.** In automatic, outside a trial, the output is their sum, rounded and limited.
   The derivative follows every reading, under manual control too, except that a trial's success
-  clears it. A `Controller` aims at its current stage's target.
+  clears it. A `Controller` aims at its current stage's target, and gives the terms the temperature
+  that it trusts, which is always from one of its last two readings to the other.
+- **Wild readings.** In a `Controller`, a lone wild reading leaves the output and the heater just as
+  one of its neighbours would, on that tick and every later one, unless it changes when a stage
+  ends or the controller stops. That's outside a trial, and where the two readings before it are
+  within 2 °C of each other.
 - **Windup.** The integral doesn't move toward a limit that the output is at, or the way that an
   unfinished ramp is going. The one exception is that a `Controller` sets it back to the lower limit
   as cooling ends or is abandoned.
 - **Handing back.** The operator's output holds until control is given back, and the first output
   after that is the same. Unless that output is at a limit, the integral moves toward it on that
   tick, as far as the three terms need. The output then ramps by a whole `handover_step` a tick, or
-  by what's left. The ramp ends exactly when it meets the controller's own output, even if a wild
-  reading made them meet. From then on the output may move by any amount in a tick.
+  by what's left. The ramp ends exactly when it meets the controller's own output, even if wild
+  readings made them meet. From then on the output may move by any amount in a tick.
 - **The relay.** Over each cycle, the heater's on-time is less than one tick from the demand at its
   start, whatever the readings or the operator do meanwhile. It comes in one piece at the start, and
   what rounding leaves over is carried to the next cycle.
@@ -250,6 +265,8 @@ The proofs don't cover:
   take. Also that a pause that's out of range is rejected.
 - That a trial ever succeeds, how it measures, and that the gains it finds are good in the vats given
   above. REVIEWS.md has a trial that succeeds with bad gains, and a shared circuit's bad batch.
+- That a good batch stays good after a lone wild reading, and that wild readings which come close
+  together are ignored too, unless two in a row go the same way.
 - That a stop saves a ready batch in the default vat, if the reading sticks just below the target.
   If it sticks far below, the chocolate can overheat before the stop comes.
 - That a ready batch in the default vat isn't overheated by a hand-back after up to 20 seconds at

@@ -1,10 +1,11 @@
-// Joins the watchdog, any trial, the stages, the PID controller, the heater's relay and any
-// interlock: a reading goes in, and the settings of both relays come out.
+// Joins the watchdog, any trial, the stages, the spike filter, the PID controller, the heater's
+// relay and any interlock: a reading goes in, and the settings of both relays come out.
 
 import ./circuit { Interlock, SharedCircuit }
 import ./pid { OutsideLimits, Pid, Tuning }
 import ./pulse { Pulse, TrialTicks }
 import ./relay { CycleTicks, Relay }
+import ./spikes { SpikeFilter }
 import ./stages { Progress, Recipe }
 import ./trial { Trial, TrialStatus }
 import ./units { Celsius, Percent, Switches }
@@ -15,6 +16,7 @@ pub type Controller {
   pub readonly pid: Pid,
   pub readonly heater: Relay,
   pub readonly watchdog: Watchdog,
+  internal readonly spikes: SpikeFilter = SpikeFilter(),
   internal readonly trial: Trial? = none,
   internal readonly interlock: Interlock?,  // on a shared circuit
 
@@ -62,7 +64,7 @@ pub fn Controller.new(
   claim result.progress == Progress(recipe)
   claim result.pid == Pid(tuning) and result.heater == Relay(cycle_ticks)
   claim result.watchdog == Watchdog(stop_ticks) and not result.is_stopped
-  claim result.trial is none
+  claim result.trial is none and result.spikes == SpikeFilter()
   claim if shared_circuit is some(circuit) {
     result.interlock == Interlock(circuit)
   } else {
@@ -98,7 +100,7 @@ pub fn Controller.start_trial(
 
   claim @progress == old @progress and @pid == old @pid and @heater == old @heater
   claim @watchdog == old @watchdog and @is_stopped == old @is_stopped
-  claim @interlock == old @interlock
+  claim @interlock == old @interlock and @spikes == old @spikes
 
   if @trial is not none { fail :already_asked }
   if @watchdog.last_reading is not none { fail :already_read }
@@ -139,6 +141,8 @@ pub fn Controller.tick(edit self, reading: Celsius) -> Switches {
     @progress.follows(old @progress, reading)
   }
 
+  // Only the PID controller is shielded from a wild reading.
+  claim @spikes == (old @spikes).after(reading)
   claim if (old self).is_on_trial() {
     @follows_trial(old self, reading)
   } else {
@@ -146,7 +150,7 @@ pub fn Controller.tick(edit self, reading: Celsius) -> Switches {
     @pid.follows(
       if @ended_cooling(old self) { taken.without_integral() } else { taken },
       @progress.recipe.aim(@progress.stage),
-      reading,
+      (old @spikes).trusted(reading),
     )
   }
 
@@ -182,10 +186,11 @@ pub fn Controller.tick(edit self, reading: Celsius) -> Switches {
   // The watchdog goes first, so a reading that stops the controller can't also finish a stage, or
   // make a trial succeed.
   is_stuck = @watchdog.tick(@progress.target(), reading, @pid.mode == :automatic)
+  trusted = @spikes.tick(reading)
 
   if edit @trial is some(trial) and trial.status == :running {
     step = trial.tick(reading, @progress.recipe.melt, is_stuck)
-    @pid.tick_at(if step == :heat { @pid.tuning.high } else { @pid.tuning.low }, reading)
+    @pid.tick_at(if step == :heat { @pid.tuning.high } else { @pid.tuning.low }, trusted)
     if step is :adopt(gains) { @pid.set_gains(gains) }
     if trial.status is :failed(_) { @pid.take_over_at_low() }
     if is_stuck { @stop() }
@@ -199,7 +204,7 @@ pub fn Controller.tick(edit self, reading: Celsius) -> Switches {
 
   // The heat that balanced the cooler would overshoot the holding temperature by over a degree.
   if was_cooling and not is_cooling { @pid.clear_integral() }
-  demand = @pid.tick(@progress.target(), reading)
+  demand = @pid.tick(@progress.target(), trusted)
 
   // The cooler runs for the whole stage, and the heater trims against it. Switching it by the
   // reading would set two loops against each other, both with a late thermometer.
@@ -227,7 +232,7 @@ pub fn Controller.take_over(edit self, output: Percent) fails OutsideLimits {
   claim succeeds == (@pid.tuning.low <= output <= @pid.tuning.high)
   claim if succeeds { @pid.is_taken_over(old @pid, output) } else { @pid == old @pid }
   claim @progress == old @progress and @heater == old @heater and @interlock == old @interlock
-  claim @watchdog == old @watchdog and @is_stopped == old @is_stopped
+  claim @watchdog == old @watchdog and @is_stopped == old @is_stopped and @spikes == old @spikes
   claim @trial
     == if succeeds and old @trial is some(trial) { trial.interrupted() } else { old @trial }
 
@@ -239,7 +244,8 @@ pub fn Controller.take_over(edit self, output: Percent) fails OutsideLimits {
 pub fn Controller.give_back(edit self) {
   claim @pid.is_given_back(old @pid)
   claim @progress == old @progress and @heater == old @heater and @interlock == old @interlock
-  claim @watchdog == old @watchdog and @trial == old @trial and not @is_stopped
+  claim @watchdog == old @watchdog and @trial == old @trial and @spikes == old @spikes
+  claim not @is_stopped
 
   @is_stopped = false
   @pid.give_back()
@@ -255,11 +261,12 @@ spec fn Controller.follows_trial(self, before: Controller, reading: Celsius) -> 
   trial = @trial else return false
   (tuning, melt) = (before.pid.tuning, before.progress.recipe.melt)
   output = if trial.has_just_heated(was) { tuning.high } else { tuning.low }
-  ticked = before.pid.ticked_at(output, reading)
+  trusted = before.spikes.trusted(reading)
+  ticked = before.pid.ticked_at(output, trusted)
 
   trial.follows(was, reading, melt, @is_stopped) and match trial.status {
     :succeeded => @pid == ticked.with_gains(@pid.tuning.gains())
-    :failed(_) => @pid.follows(before.pid.taken_over_at_low(), melt, reading)
+    :failed(_) => @pid.follows(before.pid.taken_over_at_low(), melt, trusted)
     :running | :not_asked => @pid == ticked
   }
 }

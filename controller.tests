@@ -168,10 +168,12 @@ test "a working thermometer can stop the controller, by sitting just below the t
   expect kitchen.controller.is_stopped and kitchen.is_near(31.5, 0.1)
 }
 
-test "a wild reading that ends a ramp early doesn't spoil the batch" {
+test "it takes two wild readings in a row to end a ramp early, and that doesn't spoil the batch" {
   var kitchen = boosted(10)
   kitchen.tick()
-  kitchen.vat.tick(kitchen.controller.tick(Celsius.units(Int.min_value())))
+  kitchen.misread(Celsius.units(Int.min_value()))
+  expect kitchen.controller.pid.mode == :catching_up
+  kitchen.misread(Celsius.units(Int.min_value()))
   expect kitchen.controller.pid.mode == :automatic
 
   for _ in 0..900 {

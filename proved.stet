@@ -361,6 +361,7 @@ fn are_in_step(one: Controller, other: Controller) -> Bool {
     and one.pid == other.pid
     and one.heater == other.heater
     and one.watchdog == other.watchdog
+    and one.spikes == other.spikes
     and one.trial == other.trial
     and one.is_stopped == other.is_stopped
 }
@@ -382,17 +383,54 @@ pub fn run_past_wild_reading(controller: Controller, events: [Event], at: Int) -
 
   var misled = copy controller, twin = copy controller
   for done, event in events {
-    invariant are_at_same_point(misled, twin)
-    invariant misled.pid == twin.pid and misled.heater == twin.heater
+    invariant are_twins(misled, twin)
 
-    ours = apply(edit misled, event)
-    theirs =
-      apply(edit twin, if done == at { Event { ..event, reading: neighbour } } else { event })
+    // The wild reading finds the one before it trusted, and is forgotten after the next.
+    invariant if done > 0 { misled.spikes.last_reading == events[done - 1].reading }
+    invariant if at <= done <= at + 1 { misled.spikes.last_trusted == before }
+    invariant twin.spikes.last_trusted == misled.spikes.last_trusted
+    invariant if done == at + 1 {
+      twin.spikes.last_reading == neighbour
+    } else {
+      twin.spikes == misled.spikes
+    }
+
+    operate(edit misled, event.operator)
+    operate(edit twin, event.operator)
+    readings = (event.reading, if done == at { neighbour } else { event.reading })
+    (ours, theirs) = tick_both(edit misled, edit twin, readings)
     if not are_at_same_point(misled, twin) { break }
     if misled.pid.output != twin.pid.output or ours.heater != theirs.heater { return false }
   }
 
   true
+}
+
+// Two controllers that trust the same temperature give the same heat.
+fn tick_both(
+  edit one: Controller,
+  edit other: Controller,
+  readings: (Celsius, Celsius),
+) -> (Switches, Switches) {
+  proved require are_twins(one, other)
+  proved require one.spikes.trusted(readings.0) == other.spikes.trusted(readings.1)
+
+  claim one.spikes == (old one.spikes).after(readings.0)
+  claim other.spikes == (old other.spikes).after(readings.1)
+  claim if are_at_same_point(one, other) {
+    are_twins(one, other) and result.0.heater == result.1.heater
+  }
+
+  (one.tick(readings.0), other.tick(readings.1))
+}
+
+spec fn are_twins(one: Controller, other: Controller) -> Bool {
+  are_at_same_point(one, other)
+    and one.progress.recipe == other.progress.recipe
+    and one.pid == other.pid
+    and one.heater == other.heater
+    and not one.is_on_trial()
+    and not other.is_on_trial()
 }
 
 // Whether this reading is over 2 C above or below both its neighbours, and the two before it agree.

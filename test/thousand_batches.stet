@@ -1,26 +1,16 @@
 // Tempers a thousand batches, each in a different vat and with a thermometer that now and then
 // reports nonsense. Every batch has to come out right, and all of them have to take only seconds.
 import random
-import tempering { Celsius, Controller, Stage, StopTicks, Vat, VatSetup }
+import tempering { Celsius, Controller, Stage, Vat, VatSetup }
 
 const batches = 1000
 const ticks_a_batch = 5000
 const time_allowed = 10s
 
-// In these, a working thermometer goes 300 readings without a rise, just below the target, which
-// stops the controller. They have to come out right when it waits twice as long.
-const falsely_stopped = [55, 175, 243, 270, 304, 549, 783, 787, 909]
-
 fn main() -> u8 {
   started = Clock.monotonic()
   for batch in 0..batches {
-    stops = falsely_stopped.has(batch)
-    if stops and fault_in(batch, 300) != "it stopped" {
-      Log.line("batch {batch} didn't stop")
-      return 1
-    }
-
-    if fault_in(batch, if stops { 600 } else { 300 }) is some(fault) {
+    if fault_in(batch) is some(fault) {
       Log.line("batch {batch}: {fault}")
       return 1
     }
@@ -32,8 +22,8 @@ fn main() -> u8 {
 }
 
 // Runs a batch, and judges it by the chocolate's true temperature.
-fn fault_in(batch: Int, stop_ticks: StopTicks) -> Text? {
-  var rng = random.new(batch), controller = Controller(stop_ticks: stop_ticks)
+fn fault_in(batch: Int) -> Text? {
+  var rng = random.new(batch), controller = Controller()
   var vat = Vat(VatSetup {
     start: Celsius.units(rng.between(10_000, 30_000)),
     room: Celsius.units(rng.between(15_000, 26_000)),
