@@ -937,3 +937,27 @@ test "a change that lasts is acted on by its second reading" {
   controller.feed(30, 2)
   expect controller.pid.output == 100
 }
+
+test "chocolate that sets while cooling is melted and cooled again before it's called ready" {
+  var kitchen = Kitchen()
+  kitchen.run(900)
+  kitchen.controller.take_over(0)
+  kitchen.run(1614 - 900)
+  expect kitchen.stage() == :cooling
+
+  switches = kitchen.controller.tick(kitchen.vat.reading())
+  kitchen.vat.tick(switches)
+  expect kitchen.stage() == :melting and not switches.cooler
+  expect kitchen.controller.pid.mode == :manual and not kitchen.controller.is_stopped
+
+  kitchen.run(8100 - 1615)
+  kitchen.controller.give_back()
+  var stages = List<Stage>()
+  for tick in 8101..=9913 {
+    kitchen.tick()
+    stages.push_unique(kitchen.stage())
+    expect kitchen.controller.progress.is_ready() == (tick == 9913)
+  }
+
+  expect stages == [:melting, :cooling, :holding]
+}

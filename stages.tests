@@ -42,10 +42,15 @@ test "overheating the chocolate starts the batch again, but a lone warm reading 
   expect after([45, 45, 45, 27, 27, 27, 35, 34.001]) == Progress(quick)
 }
 
-test "cold readings are counted apart from warm ones, and only while holding" {
+test "cold readings are counted apart from warm ones" {
   expect after([45, 45, 45, 27, 27, 27, 20, 20, 35, 20, 20, 35]).stage == :holding
   expect after([45, 45, 45, 27, 27, 27, 35, 20, 20, 20]) == Progress(quick)
-  expect after([45, 45, 45, 20, 20, 20, 20]).stage == :cooling
+}
+
+test "a dwell of cold readings while cooling starts the batch again" {
+  readings: List<Celsius> = [45, 45, 45, 24.49, 24.49, 24.5, 24.49, 24.49, 24.49]
+  for tick in 3..=8 { expect after(readings[..tick]).stage == :cooling }
+  expect after(readings) == Progress(quick)
 }
 
 test "the recipe sets the cold margin, which may reach below freezing" {
