@@ -526,8 +526,8 @@ pub fn run_batch(edit controller: Controller, events: [Event]) -> (Int, Int, Int
   // Nor if it has been overheated since it cooled.
   claim if controller.progress.is_ready() { not has_spoiled(recipe, events, result.1, events.size) }
 
-  // Nor if it has been too cold for a whole dwell since then.
-  claim if controller.progress.is_ready() { not has_set(recipe, events, result.1, events.size) }
+  // Nor if it has been too cold for a whole dwell since it melted.
+  claim if controller.progress.is_ready() { not has_set(recipe, events, result.0, events.size) }
 
   // Nothing from before a stop, or during one or a trial, counts toward melting.
   claim if controller.progress.stage != :melting { result.2 + recipe.dwell_ticks <= result.0 }
@@ -560,13 +560,13 @@ pub fn run_batch(edit controller: Controller, events: [Event]) -> (Int, Int, Int
     invariant if controller.progress.stage != :melting {
       has_dwelt(recipe, :melting, events, melted_at)
         and stopped_at + recipe.dwell_ticks <= melted_at
+        and not has_set(recipe, events, melted_at, done)
     }
 
     invariant if controller.progress.stage == :holding {
       has_dwelt(recipe, :cooling, events, cooled_at)
         and melted_at + recipe.dwell_ticks <= cooled_at
         and not has_spoiled(recipe, events, cooled_at, done)
-        and not has_set(recipe, events, cooled_at, done)
     }
 
     invariant if controller.progress.stage == :holding {
@@ -638,7 +638,13 @@ spec fn has_run(recipe: Recipe, stage: Stage, run: Run, readings: [Celsius], end
     and every i in end - needed..end { belongs(recipe, stage, run, readings[i]) }
 }
 
-spec fn ends(stage: Stage, run: Run) -> Bool { (stage == :holding) == (run != :on_target) }
+spec fn ends(stage: Stage, run: Run) -> Bool {
+  match run {
+    :on_target => stage != :holding
+    :too_warm => stage == :holding
+    :too_cold => stage != :melting
+  }
+}
 
 spec fn belongs(recipe: Recipe, stage: Stage, run: Run, reading: Celsius) -> Bool {
   match run {
