@@ -20,8 +20,8 @@
    I give control back.
 9. While it's stopped, the cooler is off, nothing is ready, and the output is at my lower limit
    unless the operator sets it.
-10. Chocolate that has been too cold for a whole dwell while holding isn't called ready until it's
-    melted and cooled again.
+10. Chocolate that has been too cold for a whole dwell, while cooling or holding, isn't called ready
+    until it's melted and cooled again.
 11. A trial always ends within its time limit, and its output is never above my lower limit for
     longer than its heat limit.
 12. My gains change only when a trial succeeds, and the rest of my tuning never does.
@@ -41,9 +41,9 @@
   an integral gain couldn't leave its lower limit on a small error.
 - The stages and the cooler go by the readings, even while the operator has the heater, unless the
   controller is stopped or the reading is a trial's.
-- The output starts at its lower limit, and the integral goes back there when the cooler shuts off,
-  even if the operator has the heater or the output is at that limit. So a stop while cooling clears
-  the integral, and any other stop keeps it.
+- The output starts at its lower limit, and the integral goes back there when cooling ends or is
+  abandoned, even if the operator has the heater or the output is at that limit. So a stop while
+  cooling clears the integral, and any other stop keeps it.
 - A reading counts toward a stop by the target when it arrives. So one that would both finish a stage
   and complete a run stops the controller.
 - The reading on the tick that a ramp ends doesn't count toward a stop. The next one can, and it's

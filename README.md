@@ -58,8 +58,9 @@ work alone.
 after 120 readings in a row within 0.5 °C of the target, and the same run while holding makes the
 chocolate ready. The cooler is on for the whole cooling stage, unless it shares a circuit. While
 holding, 10 readings in a row above 34 °C start the batch again. So do 120 in a row below 24.5 °C,
-since the chocolate has set: that's a dwell's worth, more than `cold_margin` (2 °C) below the lowest
-reading that cooling accepts. A `Recipe` sets all of those numbers.
+while cooling or holding, since the chocolate has set: that's a dwell's worth, more than
+`cold_margin` (2 °C) below the lowest reading that cooling accepts. Both apply whoever has the
+heater, and an operator keeps it. A `Recipe` sets all of those numbers.
 
 **Choosing `handover_step`.** The heater takes a new share only once a cycle, so it gets a cycle's
 worth of steps at once: up to 50% by default, and the whole ramp with a cycle of 20 ticks. A small
@@ -223,17 +224,18 @@ For every reading and target that 64 bits can hold, and every tuning and recipe,
   what rounding leaves over is carried to the next cycle.
 - **The stages.** Each reading counts once, whatever the operator does, unless the controller is
   stopped or the reading is a trial's. No stage is skipped. Melting and cooling each end at their
-  first full run of readings on target, and holding at its first that's too warm or too cold. Only a
-  stop ends one sooner. With no shared circuit, the cooler is on exactly while cooling.
+  first full run of readings on target. The batch starts again at the first that's too cold while
+  cooling or holding, or too warm while holding. Only a stop ends a stage sooner.
+  With no shared circuit, the cooler is on exactly while cooling.
 - **A shared circuit.** A controller never has the heater and the cooler on together, and turns
   neither on until the other has been off for the whole pause. The cooler is off outside cooling.
   While cooling, it's on except during heat, for a pause after heat, and for the last pause of each
   cycle. Given the same readings and the same operator, sharing a circuit changes only when the
   cooler runs, with or without a trial.
 - **Readiness.** Chocolate is called ready only after a full run of readings at each of the three
-  temperatures in turn, all after any stop, and with no full run that's too warm or too cold since
-  holding began. Readings that keep to the recipe do make it ready, unless they stop the controller
-  or a trial takes them.
+  temperatures in turn, all after any stop, and with no full run that's too cold since cooling
+  began, or too warm since holding did. Readings that keep to the recipe do make it ready, unless
+  they stop the controller or a trial takes them.
 - **Stops.** A `Controller` stops exactly when a full run of readings has counted toward a stop, and
   stays stopped until control is given back. Meanwhile the cooler is off, nothing is ready, and the
   output is at the lower limit unless the operator sets it.
@@ -247,8 +249,6 @@ The proofs don't cover:
 - **The chocolate itself.** The proofs stop at the readings. They don't say that the chocolate is at
   the temperature that was read, or that it ever reaches a target. A shared circuit changes the
   readings from cooling on, so a batch that's good without one may not be good with one.
-- **Chocolate that sets while cooling.** Readings count as too cold only while holding. So it can be
-  warmed again and called ready, without being melted.
 - **The rest of a cycle.** The output is what the heater is asked for, and the heater takes it only
   as a cycle starts. So it can stay on after a stop, a take-over or a trial's heat limit.
 - **An earlier controller's relays.** On a shared circuit, keep both relays off for the pause

@@ -502,6 +502,8 @@ pub proof fn every_recipe_tempers(recipe: Recipe, reading: Celsius) {
   claim if recipe.is_on_target(:holding, reading) {
     reading <= recipe.spoils_above and not recipe.is_too_cold(reading)
   }
+
+  claim if recipe.is_on_target(:cooling, reading) { not recipe.is_too_cold(reading) }
 }
 
 // Runs a new controller through any readings, with any meddling by the operator. Returns how many
@@ -575,10 +577,10 @@ pub fn run_batch(edit controller: Controller, events: [Event]) -> (Int, Int, Int
         or (warm_from > cooled_at and events[warm_from - 1].reading <= recipe.spoils_above)
     }
 
-    invariant if controller.progress.stage == :holding {
+    invariant if controller.progress.stage != :melting {
       cold_from = done - controller.progress.ticks_too_cold
-      cold_from == cooled_at
-        or (cold_from > cooled_at and not recipe.is_too_cold(events[cold_from - 1].reading))
+      cold_from == melted_at
+        or (cold_from > melted_at and not recipe.is_too_cold(events[cold_from - 1].reading))
     }
 
     before = controller.progress.stage

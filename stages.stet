@@ -21,8 +21,9 @@ pub data Recipe {
   spoil_ticks: Int where it >= 1 = 10,
   spoils_above: RecipeCelsius = 34,
 
-  // While holding, a reading is too cold if it's more than this below the lowest that cooling
-  // accepts. A dwell's worth in a row mean that the chocolate has set, and the batch starts again.
+  // While cooling or holding, a reading is too cold if it's more than this below the lowest that
+  // cooling accepts. A dwell's worth in a row mean that the chocolate has set, and the batch starts
+  // again.
   cold_margin: RecipeCelsius = 2,
 } where cool < hold < melt and hold + tolerance <= spoils_above
 
@@ -68,7 +69,7 @@ pub fn Progress.tick(edit self, reading: Celsius) {
   // No stage is skipped, and each one's counts start from nothing.
   claim if @stage != old @stage {
     @is_fresh()
-      and (old @stage, @stage) is (:melting, :cooling) | (:cooling, :holding) | (:holding, :melting)
+      and (old @stage, @stage) is (:melting, :cooling) | (:cooling, :holding) | (_, :melting)
   }
 
   claim never allocates
@@ -81,17 +82,19 @@ pub fn Progress.tick(edit self, reading: Celsius) {
     @ticks_on_target += 1
   }
 
-  has_dwelt = @ticks_on_target == @recipe.dwell_ticks
-  match @stage {
-    :melting => if has_dwelt { self = Progress { recipe: @recipe, stage: :cooling } }
-    :cooling => if has_dwelt { self = Progress { recipe: @recipe, stage: :holding } }
-    :holding => {
-      sets_below = @recipe.cool - @recipe.tolerance - @recipe.cold_margin
-      @ticks_too_warm = if reading > @recipe.spoils_above { @ticks_too_warm + 1 } else { 0 }
-      @ticks_too_cold = if reading < sets_below { @ticks_too_cold + 1 } else { 0 }
-      if @ticks_too_warm == @recipe.spoil_ticks or @ticks_too_cold == @recipe.dwell_ticks {
-        self = Progress { recipe: @recipe }
-      }
+  sets_below = @recipe.cool - @recipe.tolerance - @recipe.cold_margin
+  is_too_warm = @stage == :holding and reading > @recipe.spoils_above
+  is_too_cold = @stage != :melting and reading < sets_below
+  @ticks_too_warm = if is_too_warm { @ticks_too_warm + 1 } else { 0 }
+  @ticks_too_cold = if is_too_cold { @ticks_too_cold + 1 } else { 0 }
+
+  if @ticks_too_warm == @recipe.spoil_ticks or @ticks_too_cold == @recipe.dwell_ticks {
+    self = Progress { recipe: @recipe }
+  } else if @ticks_on_target == @recipe.dwell_ticks {
+    match @stage {
+      :melting => self = Progress { recipe: @recipe, stage: :cooling }
+      :cooling => self = Progress { recipe: @recipe, stage: :holding }
+      :holding => {}
     }
   }
 }
@@ -112,6 +115,7 @@ pub spec fn Progress.follows(self, before: Progress, reading: Celsius) -> Bool {
   is_lost = too_warm == recipe.spoil_ticks or too_cold == recipe.dwell_ticks
   stage = match before.stage {
     :melting => if on_target == recipe.dwell_ticks { Stage.cooling } else { :melting }
+    :cooling if too_cold == recipe.dwell_ticks => :melting
     :cooling => if on_target == recipe.dwell_ticks { :holding } else { :cooling }
     :holding => if is_lost { :melting } else { :holding }
   }
@@ -122,7 +126,8 @@ pub spec fn Progress.follows(self, before: Progress, reading: Celsius) -> Bool {
       @is_fresh()
     } else {
       @ticks_on_target == on_target
-        and (stage != :holding or (@ticks_too_warm == too_warm and @ticks_too_cold == too_cold))
+        and (stage != :holding or @ticks_too_warm == too_warm)
+        and (stage == :melting or @ticks_too_cold == too_cold)
     }
 }
 
