@@ -961,3 +961,10 @@ test "chocolate that sets while cooling is melted and cooled again before it's c
 
   expect stages == [:melting, :cooling, :holding]
 }
+
+test "a trial whose first reading is off still makes a good batch" {
+  var kitchen = Kitchen { controller: on_trial(), vat: Vat() }
+  kitchen.misread(each(18.1, 19, 21, 21.9))
+  kitchen.expect_ready_and_steady()
+  expect kitchen.controller.trial_status() == :succeeded
+}

@@ -9,14 +9,17 @@ const needed = 950
 // Which one of a batch's readings is false.
 type Glitch =
   | no_glitch
-  | hot_when_ready   // 85 C, 600 ticks after it's ready
-  | cold_when_ready  // -127 C, on the first tick of that same cycle
+  | hot_when_ready         // 85 C, 600 ticks after it's ready
+  | cold_when_ready        // -127 C, on the first tick of that same cycle
+  | first_off_by(Celsius)  // in a vat that starts at its room's temperature
 
 fn main() -> u8 {
   var verdicts: List<Bool> = [
     are_enough_good("no shared circuit"),
     are_enough_good("one reading of 85 C", glitch: :hot_when_ready),
     are_enough_good("one reading of -127 C", glitch: :cold_when_ready),
+    are_enough_good("a first reading 1 C low", glitch: :first_off_by(-1)),
+    are_enough_good("a first reading 1 C high", glitch: :first_off_by(1)),
   ]
 
   for pause_ticks in 0..10 {
@@ -33,7 +36,9 @@ fn are_enough_good(
 ) -> Bool {
   var good = 0
   for seed in 0..vats {
-    if fault_in(draw_vat(seed), circuit, glitch) is some(fault) {
+    var setup = draw_vat(seed)
+    if glitch is :first_off_by(_) { setup.start = setup.room }
+    if fault_in(setup, circuit, glitch) is some(fault) {
       Console.print("vat {seed}: {fault}")
     } else {
       good += 1
@@ -49,6 +54,7 @@ fn Glitch.reading(self, truth: Celsius, tick: Int, ready_at: Int?) -> Celsius {
   match self {
     :hot_when_ready if ready_at is some(at) and tick == at + 600 => 85
     :cold_when_ready if ready_at is some(at) and tick == (at + 599) / 10 * 10 + 1 => -127
+    :first_off_by(error) if tick == 1 => truth + error
     else => truth
   }
 }
