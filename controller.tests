@@ -662,11 +662,15 @@ fn learned_with_readings_to(step: Int) -> Tuning {
   controller.pid.tuning
 }
 
+// Each gain has to be within 25% of the right one.
+fn expect_gains_near(found: Tuning, right: Tuning) {
+  expect (found.proportional - right.proportional).abs() * 4 <= right.proportional
+  expect (found.integral - right.integral).abs() * 4 <= right.integral
+  expect (found.derivative - right.derivative).abs() * 4 <= right.derivative
+}
+
 test "readings to a tenth of a degree give nearly the same gains" {
-  (fine, coarse) = (learned_with_readings_to(10), learned_with_readings_to(100))
-  expect (coarse.proportional - fine.proportional).abs() * 4 <= fine.proportional
-  expect (coarse.integral - fine.integral).abs() * 4 <= fine.integral
-  expect (coarse.derivative - fine.derivative).abs() * 4 <= fine.derivative
+  expect_gains_near(learned_with_readings_to(100), learned_with_readings_to(10))
 }
 
 test "a trial makes a good batch in the default vat" {
@@ -967,4 +971,30 @@ test "a trial whose first reading is off still makes a good batch" {
   kitchen.misread(each(18.1, 19, 21, 21.9))
   kitchen.expect_ready_and_steady()
   expect kitchen.controller.trial_status() == :succeeded
+}
+
+// The true reading may move by a hundredth too, and a jump of over 2 C fails a trial.
+type Blip = Celsius where -1.99 <= it <= 1.99
+
+// A vat from the README's ranges, which starts at its room's temperature.
+data RestingVat {
+  room: Celsius where 18 <= it <= 24,
+  heater_rise: Celsius where 0.15 <= it <= 0.6,
+  probe_lag_ticks: Int where 5 <= it <= 90,
+  delay_ticks: Int where 0 <= it <= 63,
+}
+
+// pulse.tests tries blips later in a trial.
+test "no one reading decides what a trial measures from" (resting: RestingVat, blip: Blip) {
+  RestingVat { room, heater_rise, probe_lag_ticks, delay_ticks } = resting
+  setup = VatSetup { start: room, room, heater_rise, probe_lag_ticks, delay_ticks }
+  var clean = Kitchen { controller: on_trial(), vat: Vat(setup) }
+  clean.run(each(0..3))
+  var misled = copy clean
+  misled.misread(misled.vat.reading() + blip)
+
+  while clean.controller.trial_status() == :running { clean.tick() }
+  while misled.controller.trial_status() == :running { misled.tick() }
+  expect misled.controller.trial_status() == :succeeded
+  expect_gains_near(misled.controller.pid.tuning, clean.controller.pid.tuning)
 }
