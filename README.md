@@ -165,7 +165,8 @@ fn main() {
 the operator has taken over, or if the output's two limits are equal.
 
 **How it measures.** The output is at its upper limit until two readings in a row are 1 °C above the
-first, and then at its lower limit until the readings level off. That shows how much heat a degree
+start, and then at its lower limit until the readings level off. The start is the median of the
+first three readings, so one of those can be off. That shows how much heat a degree
 takes, and how late it shows, and the gains come from those. It takes about 4 minutes in the default
 vat, and 7 in the example's. Meanwhile the stage is melting, the cooler is off, and readings count
 toward a stop but not toward a stage. After a success, control is automatic, with the new gains.
@@ -242,7 +243,7 @@ For every reading and target that 64 bits can hold, and every tuning and recipe,
 - **Trials.** One ends within its time limit, and its output is above the lower limit for no longer
   than its heat limit. Meanwhile the cooler is off, and no reading counts toward a stage. It's
   refused, and it fails, exactly as given above. It never succeeds before a reading is 1 °C above
-  its first. The gains change only as a trial succeeds, and the rest of the tuning never does.
+  the median of its first three. The gains change only as a trial succeeds, and the rest of the tuning never does.
 - **Work.** A tick always ends, and allocates nothing.
 
 The proofs don't cover:

@@ -8,6 +8,7 @@ import ./pid { Mode, OutsideLimits, Tuning }
 import ./pulse { TrialTicks }
 import ./relay { CycleTicks, Relay, is_within_a_tick }
 import ./stages { Progress, Recipe, Stage }
+import ./trial { middle }
 import ./units { Celsius, Percent, Switches }
 import ./watchdog { StopTicks }
 
@@ -246,8 +247,9 @@ pub fn run_trial(
       and (if done == 0 {
         trial.first_reading is none
       } else {
-        trial.first_reading == events[0].reading
+        trial.first_reading == events[0].reading and trial.last_reading == events[done - 1].reading
       })
+      and (if done < 3 { trial.baseline is none } else { trial.baseline == baseline(events) })
       and (not trial.pulse.has_risen() or has_risen(events, done))
 
     operate(edit controller, event.operator)
@@ -262,9 +264,15 @@ pub fn run_trial(
   TrialLog { readings, ticks_heated, has_cooled }
 }
 
-// Whether a reading before `end` is a degree or more above the first.
+// Whether a reading before `end` is a degree or more above the baseline.
 spec fn has_risen(events: [Event], end: Int) -> Bool {
-  end <= events.size and any at in 0..end { events[at].reading >= events[0].reading + 1 }
+  3 <= end <= events.size and any at in 0..end { events[at].reading >= baseline(events) + 1 }
+}
+
+spec fn baseline(events: [Event]) -> Celsius {
+  require events.size >= 3
+
+  middle(events[0].reading, events[1].reading, events[2].reading)
 }
 
 // Everything else that a program can choose before the first reading.

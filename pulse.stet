@@ -10,7 +10,7 @@ import ./units { Percent }
 
 pub type TrialTicks = Int where it >= 1
 
-// A reading less the first one, in thousandths of a degree.
+// A reading less the vat's starting temperature, in thousandths of a degree.
 pub type Rise = i128 where -rise_bound < it < rise_bound
 
 const rise_bound: i128 = 1 << 64
@@ -49,7 +49,7 @@ pub fn Pulse.tick(edit self, rise: Rise) -> Step {
   claim @heat_limit == old @heat_limit and @readings == old @readings + 1
   claim @ticks_heated == old @ticks_heated + if result == :heat { 1 } else { 0 }
 
-  // There are no gains until a reading has been a degree above the first.
+  // There are no gains until a reading has been a degree above the start.
   claim if result is :adopt(_) { @has_risen() }
   claim if @has_risen() { (old self).has_risen() or rise >= 1000 }
 

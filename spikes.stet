@@ -42,7 +42,7 @@ fn are_close(one: Celsius, other: Celsius) -> Bool {
   (i128(one.units) - other.units).abs() <= max_blip.units
 }
 
-fn median(first: Celsius, second: Celsius, third: Celsius) -> Celsius {
+pub fn median(first: Celsius, second: Celsius, third: Celsius) -> Celsius {
   max(min(first, second), min(max(first, second), third))
 }
 

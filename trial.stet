@@ -1,6 +1,7 @@
 // The rules for how a trial ends. Its Pulse chooses the output, and does the measuring.
 
 import ./pulse { Pulse, Step, TrialTicks }
+import ./spikes { median }
 import ./units { Celsius }
 
 // If several come on one reading, the first is the reason.
@@ -20,6 +21,10 @@ pub type Trial {
   pub readonly pulse: Pulse,
   pub readonly first_reading: Celsius? = none,
   pub readonly last_reading: Celsius? = none,
+
+  // The vat's starting temperature. It's the median of the first three readings, since any one of
+  // them may be off. Until it's known, no reading counts as a rise.
+  pub readonly baseline: Celsius? = none,
 }
   claim @status != :not_asked
   claim if @status == :running { @pulse.readings < @time_limit }
@@ -28,7 +33,7 @@ pub fn Trial.new(time_limit: TrialTicks, pulse: Pulse) -> Trial {
   proved require pulse.readings == 0
 
   claim result.status == :running and result.time_limit == time_limit and result.pulse == pulse
-  claim result.first_reading is none and result.last_reading is none
+  claim result.first_reading is none and result.last_reading is none and result.baseline is none
 
   Trial { time_limit, pulse }
 }
@@ -45,10 +50,14 @@ pub fn Trial.tick(edit self, reading: Celsius, melt: Celsius, is_stuck: Bool) ->
 
   fault = @fault(reading, melt, is_stuck)
   first = @first_reading else reading
+  if @pulse.readings == 2 and @last_reading is some(second) {
+    @baseline = median(first, second, reading)
+  }
+
   @first_reading = first
   @last_reading = reading
 
-  step = @pulse.tick(i128(reading.units) - first.units)
+  step = @pulse.tick(i128(reading.units) - (@baseline else reading).units)
   @status = if fault is some(failure) {
     :failed(failure)
   } else if step is :adopt(_) {
@@ -89,6 +98,7 @@ pub spec fn Trial.is_new(self, time_limit: Int, heat_limit: Int) -> Bool {
     and @time_limit == time_limit
     and @first_reading is none
     and @last_reading is none
+    and @baseline is none
     and @pulse.heat_limit == heat_limit
     and @pulse.readings == 0
     and @pulse.ticks_heated == 0
@@ -105,7 +115,7 @@ pub spec fn Trial.has_just_heated(self, before: Trial) -> Bool {
 }
 
 // Whether this trial is one reading on from `before`. It leaves open when the vat counts as
-// measured, so long as a reading has been a degree above the first.
+// measured, so long as a reading has been a degree above the baseline.
 pub spec fn Trial.follows(
   self,
   before: Trial,
@@ -117,14 +127,20 @@ pub spec fn Trial.follows(
   is_too_warm = reading >= melt or (before.last_reading is none and reading > melt - 15)
   is_unsteady = before.last_reading is some(last) and not (last - 2 <= reading <= last + 2)
   is_out_of_time = before.pulse.readings + 1 >= before.time_limit
+  is_a_degree_up = @baseline is some(baseline) and reading >= baseline + 1
 
   @time_limit == before.time_limit
     and @first_reading == first
     and @last_reading == reading
+    and (if before.pulse.readings == 2 and before.last_reading is some(second) {
+      @baseline == middle(first, second, reading)
+    } else {
+      @baseline == before.baseline
+    })
     and @pulse.heat_limit == before.pulse.heat_limit
     and @pulse.readings == before.pulse.readings + 1
     and @pulse.ticks_heated >= before.pulse.ticks_heated
-    and (not @pulse.has_risen() or before.pulse.has_risen() or reading >= first + 1)
+    and (not @pulse.has_risen() or before.pulse.has_risen() or is_a_degree_up)
     and if is_stuck {
       @status == :failed(:stopped)
     } else if is_too_warm {
@@ -136,4 +152,9 @@ pub spec fn Trial.follows(
     } else {
       @status == if is_out_of_time { :failed(:out_of_time) } else { :running }
     }
+}
+
+pub spec fn middle(first: Celsius, second: Celsius, third: Celsius) -> Celsius {
+  if second <= first <= third or third <= first <= second { return first }
+  if first <= second <= third or third <= second <= first { second } else { third }
 }

@@ -2,7 +2,7 @@ const coldest = Celsius.units(Int.min_value())
 const hottest = Celsius.units(Int.max_value())
 
 // These rise and level off, and the last of them completes the measurement.
-const measurable: List<Celsius> = [20, 21, 21, 22, 22, 22, 22]
+const measurable: List<Celsius> = [20, 20, 21, 21, 22, 22, 22, 22]
 
 // The status after these readings. If `is_stuck`, the last of them stops the controller.
 fn status_after(
@@ -53,12 +53,17 @@ test "a success beats the time limit, and no other failure" {
   expect status_after(measurable, is_stuck: true) == :failed(:stopped)
 
   // Each of these ends a window that has hardly climbed, too.
-  expect status_after([20, 21, 21, 23, 23, 24, 21.9]) == :failed(:unsteady)
-  expect status_after([20, 21, 21, 23, 23, 24, 22]) == :succeeded
-  expect status_after([20, 21, 21, 23, 25, 27, 29, 31, 33, 34, 34, 34, 35], melt: 35)
+  expect status_after([20, 20, 21, 21, 23, 23, 24, 21.9]) == :failed(:unsteady)
+  expect status_after([20, 20, 21, 21, 23, 23, 24, 22]) == :succeeded
+  expect status_after([20, 20, 21, 21, 23, 25, 27, 29, 31, 33, 34, 34, 34, 35], melt: 35)
     == :failed(:too_warm)
 
-  expect status_after([20, 21, 21, 23, 25, 27, 29, 31, 33, 34, 34, 34, 35]) == :succeeded
+  expect status_after([20, 20, 21, 21, 23, 25, 27, 29, 31, 33, 34, 34, 34, 35]) == :succeeded
+}
+
+test "the degree of rise is counted from the middle one of the first three readings" {
+  expect status_after([21.9, 20, 20, 21, 21, 22, 22, 22, 22, 22, 22]) == :succeeded
+  expect status_after([19, 20, 20, 20.5] + List.filled(100, 20.999)) == :running
 }
 
 test "only a trial that's running can be interrupted" {
