@@ -998,3 +998,22 @@ test "no one reading decides what a trial measures from" (resting: RestingVat, b
   expect misled.controller.trial_status() == :succeeded
   expect_gains_near(misled.controller.pid.tuning, clean.controller.pid.tuning)
 }
+
+test "every whole upper limit from 30% makes a good batch in the default vat" {
+  tuning = Tuning { high: Percent(each(30..=100)) }
+  var kitchen = Kitchen { controller: Controller(tuning: tuning), vat: Vat() }
+  kitchen.expect_ready_and_steady()
+}
+
+test "a capped heater makes a good batch after a trial, on a shared circuit, or with colder water" {
+  circuit = SharedCircuit { pause_ticks: 2 }
+  (controller, setup) = each(
+    (on_trial(Tuning { high: 30 }), VatSetup {}),
+    (on_trial(Tuning { high: 40 }), VatSetup {}),
+    (Controller(tuning: Tuning { high: 40 }, shared_circuit: circuit), VatSetup {}),
+    (Controller(tuning: Tuning { high: 80 }), VatSetup { cold_water: 4 }),
+  )
+
+  var kitchen = Kitchen { controller, vat: Vat(setup) }
+  kitchen.expect_ready_and_steady()
+}
