@@ -1017,3 +1017,24 @@ test "a capped heater makes a good batch after a trial, on a shared circuit, or 
   var kitchen = Kitchen { controller, vat: Vat(setup) }
   kitchen.expect_ready_and_steady()
 }
+
+type Cap = Percent where it >= 30
+type ColdWater = Celsius where 4 <= it <= 18
+
+test "the cooler never loses a batch by overpowering the heater" (
+  high: Cap,
+  cold_water: ColdWater,
+) {
+  circuit = each<SharedCircuit?>(none, SharedCircuit { pause_ticks: 0 })
+  controller = Controller(tuning: Tuning { high }, shared_circuit: circuit)
+  var kitchen = Kitchen { controller, vat: Vat(VatSetup { cold_water }) }, ticks = 0
+  while kitchen.stage() != :holding {
+    was_cooling = kitchen.stage() == :cooling
+    kitchen.tick()
+    ticks += 1
+    expect ticks < 7200 and not kitchen.controller.is_stopped
+    if was_cooling { expect kitchen.stage() != :melting }
+  }
+
+  expect kitchen.is_near(27, 1)
+}
