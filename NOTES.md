@@ -35,12 +35,15 @@
   is made.
 - On a shared circuit, the heater works as it would alone, and the cooler gives way. While cooling,
   it's on for each tick that's more than a pause after the heater was last on, and more than a pause
-  before the next cycle starts. That's so even if the next cycle turns out to have no heat, since a
-  reading or the operator could still ask for all of it.
+  before the next cycle starts, unless it's resting. That's so even if the next cycle turns out to
+  have no heat, since a reading or the operator could still ask for all of it.
 - The integral may move away from a limit that the output is at. Otherwise a controller with only
   an integral gain couldn't leave its lower limit on a small error.
 - The stages and the cooler go by the readings, even while the operator has the heater, unless the
-  controller is stopped or the reading is a trial's.
+  controller is stopped or the reading is a trial's. So the cooler can rest under manual control,
+  but only if the operator's setting is the upper limit.
+- The wait for the cooler's first rest goes by the trusted temperature, so a lone wild reading doesn't
+  restart it.
 - The output starts at its lower limit, and the integral goes back there when cooling ends or is
   abandoned, even if the operator has the heater or the output is at that limit. So a stop while
   cooling clears the integral, and any other stop keeps it.

@@ -56,11 +56,18 @@ work alone.
 
 **The stages.** It melts at 45 °C, cools to 27 °C and holds at 31.5 °C. Melting and cooling each end
 after 120 readings in a row within 0.5 °C of the target, and the same run while holding makes the
-chocolate ready. The cooler is on for the whole cooling stage, unless it shares a circuit. While
+chocolate ready. The cooler is on while cooling, unless it rests or shares a circuit. While
 holding, 10 readings in a row above 34 °C start the batch again. So do 120 in a row below 24.5 °C,
 while cooling or holding, since the chocolate has set: that's a dwell's worth, more than
 `cold_margin` (2 °C) below the lowest reading that cooling accepts. Both apply whoever has the
 heater, and an operator keeps it. A `Recipe` sets all of those numbers.
+
+**A capped heater** may be too weak to hold the vat against the cooler. So the cooler starts to
+rest once the vat has stayed below the cooling temperature for a dwell, or half of `stop_ticks` if
+that's less, or is over halfway through the cold margin: by default, below 25.5 °C. Until the stage
+ends, it's then off for each reading below the cooling temperature with the output at its upper
+limit, so its relay can switch often. In the default vat, every whole upper limit from 30% to 100%
+makes a good batch. For a cap in any other vat, run a trial.
 
 **Choosing `handover_step`.** The heater takes a new share only once a cycle, so it gets a cycle's
 worth of steps at once: up to 50% by default, and the whole ramp with a cycle of 20 ticks. A small
@@ -227,12 +234,13 @@ For every reading and target that 64 bits can hold, and every tuning and recipe,
   stopped or the reading is a trial's. No stage is skipped. Melting and cooling each end at their
   first full run of readings on target. The batch starts again at the first that's too cold while
   cooling or holding, or too warm while holding. Only a stop ends a stage sooner.
-  With no shared circuit, the cooler is on exactly while cooling.
+- **The cooler.** With no shared circuit, it's on exactly while cooling, except for the rests given
+  above. It never rests on a reading at or above the cooling temperature.
 - **A shared circuit.** A controller never has the heater and the cooler on together, and turns
   neither on until the other has been off for the whole pause. The cooler is off outside cooling.
-  While cooling, it's on except during heat, for a pause after heat, and for the last pause of each
-  cycle. Given the same readings and the same operator, sharing a circuit changes only when the
-  cooler runs, with or without a trial.
+  While cooling, it's on except for those rests, during heat, for a pause after heat, and for the
+  last pause of each cycle. Given the same readings and the same operator, sharing a circuit changes
+  only when the cooler runs, with or without a trial.
 - **Readiness.** Chocolate is called ready only after a full run of readings at each of the three
   temperatures in turn, all after any stop, and with no full run that's too cold since cooling
   began, or too warm since holding did. Readings that keep to the recipe do make it ready, unless
@@ -266,6 +274,7 @@ The proofs don't cover:
   take. Also that a pause that's out of range is rejected.
 - That a trial ever succeeds, how it measures, and that the gains it finds are good in the vats given
   above. REVIEWS.md has a trial that succeeds with bad gains, and a shared circuit's bad batch.
+- That a capped heater makes a good batch in the default vat.
 - That a good batch stays good after a lone wild reading, and that wild readings which come close
   together are ignored too, unless two in a row go the same way.
 - That a stop saves a ready batch in the default vat, if the reading sticks just below the target.

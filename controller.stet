@@ -8,6 +8,7 @@ import ./relay { CycleTicks, Relay }
 import ./spikes { SpikeFilter }
 import ./stages { Progress, Recipe }
 import ./trial { Trial, TrialStatus }
+import ./undershoot { Undershoot }
 import ./units { Celsius, Percent, Switches }
 import ./watchdog { StopTicks, Watchdog }
 
@@ -17,6 +18,7 @@ pub type Controller {
   pub readonly heater: Relay,
   pub readonly watchdog: Watchdog,
   internal readonly spikes: SpikeFilter = SpikeFilter(),
+  internal readonly undershoot: Undershoot,
   internal readonly trial: Trial? = none,
   internal readonly interlock: Interlock?,  // on a shared circuit
 
@@ -65,6 +67,7 @@ pub fn Controller.new(
   claim result.pid == Pid(tuning) and result.heater == Relay(cycle_ticks)
   claim result.watchdog == Watchdog(stop_ticks) and not result.is_stopped
   claim result.trial is none and result.spikes == SpikeFilter()
+  claim result.undershoot == Undershoot(min(recipe.dwell_ticks, stop_ticks / 2))
   claim if shared_circuit is some(circuit) {
     result.interlock == Interlock(circuit)
   } else {
@@ -77,6 +80,9 @@ pub fn Controller.new(
     heater: Relay(cycle_ticks),
     watchdog: Watchdog(stop_ticks),
     interlock: shared_circuit.map(circuit => Interlock(circuit)),
+
+    // The cooler's rest has to show in the readings before their fall stops the controller.
+    undershoot: Undershoot(min(recipe.dwell_ticks, stop_ticks / 2)),
   }
 }
 
@@ -100,7 +106,7 @@ pub fn Controller.start_trial(
 
   claim @progress == old @progress and @pid == old @pid and @heater == old @heater
   claim @watchdog == old @watchdog and @is_stopped == old @is_stopped
-  claim @interlock == old @interlock and @spikes == old @spikes
+  claim @interlock == old @interlock and @spikes == old @spikes and @undershoot == old @undershoot
 
   if @trial is not none { fail :already_asked }
   if @watchdog.last_reading is not none { fail :already_read }
@@ -163,14 +169,20 @@ pub fn Controller.tick(edit self, reading: Celsius) -> Switches {
 
   claim @heater.follows(old @heater, @pid.output, result.heater)
 
-  // The cooler is on for the whole cooling stage, except where a shared circuit has no room for it.
+  claim if (old self).is_on_trial() {
+    @undershoot == old @undershoot
+  } else {
+    @undershoot.follows(old @undershoot, @progress, (old @spikes).trusted(reading))
+  }
+
+  // The cooler is on whenever it's wanted, except where a shared circuit has no room for it.
   claim if old @interlock is some(was) {
     @interlock is some(interlock)
       and interlock.follows(was, result.heater)
       and result.cooler
-        == (@progress.stage == :cooling and was.has_room(result.heater, @heater.ticks_left))
+        == (@wants_cooler(reading) and was.has_room(result.heater, @heater.ticks_left))
   } else {
-    @interlock is none and result.cooler == (@progress.stage == :cooling)
+    @interlock is none and result.cooler == @wants_cooler(reading)
   }
 
   // The integral doesn't move toward a limit that the output is at, except that it's cleared as
@@ -206,9 +218,12 @@ pub fn Controller.tick(edit self, reading: Celsius) -> Switches {
   if was_cooling and not is_cooling { @pid.clear_integral() }
   demand = @pid.tick(@progress.target(), trusted)
 
-  // The cooler runs for the whole stage, and the heater trims against it. Switching it by the
-  // reading would set two loops against each other, both with a late thermometer.
-  @switch_relays(demand, wants_cooler: is_cooling)
+  // The cooler runs through the stage, and the heater trims against it. Switching it by the
+  // reading would set two loops against each other, both with a late thermometer. So it rests only
+  // once the heater has proved too weak, and only while that has no more to give.
+  has_undershot = @undershoot.tick(@progress, trusted)
+  is_resting = has_undershot and reading < @progress.recipe.cool and demand == @pid.tuning.high
+  @switch_relays(demand, wants_cooler: is_cooling and not is_resting)
 }
 
 fn Controller.switch_relays(edit self, demand: Percent, wants_cooler: Bool) -> Switches {
@@ -232,7 +247,8 @@ pub fn Controller.take_over(edit self, output: Percent) fails OutsideLimits {
   claim succeeds == (@pid.tuning.low <= output <= @pid.tuning.high)
   claim if succeeds { @pid.is_taken_over(old @pid, output) } else { @pid == old @pid }
   claim @progress == old @progress and @heater == old @heater and @interlock == old @interlock
-  claim @watchdog == old @watchdog and @is_stopped == old @is_stopped and @spikes == old @spikes
+  claim @watchdog == old @watchdog and @is_stopped == old @is_stopped
+  claim @spikes == old @spikes and @undershoot == old @undershoot
   claim @trial
     == if succeeds and old @trial is some(trial) { trial.interrupted() } else { old @trial }
 
@@ -244,8 +260,8 @@ pub fn Controller.take_over(edit self, output: Percent) fails OutsideLimits {
 pub fn Controller.give_back(edit self) {
   claim @pid.is_given_back(old @pid)
   claim @progress == old @progress and @heater == old @heater and @interlock == old @interlock
-  claim @watchdog == old @watchdog and @trial == old @trial and @spikes == old @spikes
-  claim not @is_stopped
+  claim @watchdog == old @watchdog and @trial == old @trial and not @is_stopped
+  claim @spikes == old @spikes and @undershoot == old @undershoot
 
   @is_stopped = false
   @pid.give_back()
@@ -269,6 +285,15 @@ spec fn Controller.follows_trial(self, before: Controller, reading: Celsius) -> 
     :failed(_) => @pid.follows(before.pid.taken_over_at_low(), melt, trusted)
     :running | :not_asked => @pid == ticked
   }
+}
+
+// The cooler is wanted while cooling, unless an undershoot was serious, this reading is below the
+// cooling temperature, and the output is at its upper limit.
+spec fn Controller.wants_cooler(self, reading: Celsius) -> Bool {
+  @progress.stage == :cooling
+    and (@undershoot.ticks_left > 0
+      or reading >= @progress.recipe.cool
+      or @pid.output < @pid.tuning.high)
 }
 
 spec fn Controller.ended_cooling(self, before: Controller) -> Bool {

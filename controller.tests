@@ -1038,3 +1038,49 @@ test "the cooler never loses a batch by overpowering the heater" (
 
   expect kitchen.is_near(27, 1)
 }
+
+// A controller that has just begun cooling, with the operator holding the upper limit of 40%.
+fn cooling_at_cap(stop_ticks: StopTicks = 300) -> Controller {
+  var controller = Controller(tuning: Tuning { high: 40 }, stop_ticks: stop_ticks)
+  controller.take_over(40) catch e { panic("{e}") }
+  controller.feed(45, 120)
+  controller.feed(27, 2)
+  controller
+}
+
+test "the cooler first rests after a dwell below its target, or half a stop's run if that's less" {
+  (stop_ticks, patience) = each((300, 120), (100, 50))
+  var controller = cooling_at_cap(stop_ticks)
+  controller.feed(26, patience - 1)
+  controller.feed(27, 1)
+  for _ in 1..patience { expect controller.tick(26).cooler }
+  expect not controller.tick(26).cooler and controller.progress.stage == :cooling
+}
+
+test "it rests sooner once the temperature is over halfway through the cold margin" {
+  var controller = cooling_at_cap()
+  for reading in [Celsius(25.5), -127, 25.5] { expect controller.tick(reading).cooler }
+  expect not controller.tick(25.499).cooler
+}
+
+test "from then on, it rests on each reading below the target with the output at its limit" {
+  var controller = cooling_at_cap()
+  controller.feed(26, 120)
+  expect controller.tick(27).cooler
+  expect not controller.tick(26.999).cooler
+  expect controller.tick(85).cooler
+  expect not controller.tick(26).cooler
+  controller.take_over(39.99)
+  expect controller.tick(26).cooler
+}
+
+test "a wild reading doesn't put off the cooler's rest, but starting the batch again does" {
+  var controller = cooling_at_cap()
+  controller.feed(26, 118)
+  controller.feed(85, 1)
+  expect not controller.tick(26).cooler
+
+  controller.feed(24, 120)
+  controller.feed(45, 120)
+  for _ in 0..119 { expect controller.tick(26).cooler }
+}

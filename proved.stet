@@ -357,8 +357,12 @@ pub fn run_side_by_side(settings: Settings, circuit: SharedCircuit, events: [Eve
 
     (ours, theirs) = (apply(edit shared, event), apply(edit separate, event))
     if not are_in_step(shared, separate) or ours.heater != theirs.heater { return false }
-    if ours.cooler and separate.progress.stage != :cooling { return false }
-    if theirs.cooler != (separate.progress.stage == :cooling) { return false }
+    if ours.cooler and not theirs.cooler { return false }
+
+    // Alone, the cooler runs only while cooling, and rests only below the cooling temperature.
+    is_cooling = separate.progress.stage == :cooling
+    may_rest = is_cooling and event.reading < separate.progress.recipe.cool
+    if theirs.cooler != is_cooling and not may_rest { return false }
   }
 
   true
@@ -370,6 +374,7 @@ fn are_in_step(one: Controller, other: Controller) -> Bool {
     and one.heater == other.heater
     and one.watchdog == other.watchdog
     and one.spikes == other.spikes
+    and one.undershoot == other.undershoot
     and one.trial == other.trial
     and one.is_stopped == other.is_stopped
 }
