@@ -1084,3 +1084,29 @@ test "a wild reading doesn't put off the cooler's rest, but starting the batch a
   controller.feed(45, 120)
   for _ in 0..119 { expect controller.tick(26).cooler }
 }
+
+test "with a lower limit above 0%, a trial fails when it runs out of heat, and keeps the gains" {
+  heat_limit = each(30, 40)
+  var kitchen = Kitchen { controller: Controller(tuning: Tuning { low: 10 }), vat: Vat() }
+  kitchen.controller.start_trial(heat_limit: heat_limit)
+  kitchen.run(heat_limit)
+  expect kitchen.controller.trial_status() == :running
+
+  kitchen.tick()
+  expect kitchen.controller.trial_status() is :failed(reason) and reason.name == "out_of_heat"
+  expect kitchen.controller.pid.mode == :manual and kitchen.controller.pid.output == 10
+  expect not kitchen.controller.is_stopped
+  expect kitchen.controller.pid.tuning
+    == Tuning { proportional: 40, integral: 0.12, derivative: 2200, low: 10 }
+
+  kitchen.controller.give_back()
+  kitchen.expect_ready_and_steady()
+}
+
+test "a trial succeeds with enough heat, or with a lower limit of 0%" {
+  (low, heat_limit) = each<(Percent, TrialTicks)>((10, 300), (0, 30))
+  var kitchen = Kitchen { controller: Controller(tuning: Tuning { low }), vat: Vat() }
+  kitchen.controller.start_trial(heat_limit: heat_limit)
+  kitchen.expect_ready_and_steady()
+  expect kitchen.controller.trial_status() == :succeeded
+}
