@@ -226,6 +226,12 @@ pub fn run_trial(
       and controller.pid == controller.pid.without_integral()
   }
 
+  // A lower limit above 0% warms the vat too, so the gains then come only from a pulse that lasted
+  // until the readings had clearly risen.
+  claim if succeeds and tuning.low > 0 and controller.trial_status() == :succeeded {
+    is_clear_rise(events, result.ticks_heated)
+  }
+
   // A failure leaves the operator in control, and the heater isn't left on for them.
   claim if succeeds and controller.trial_status() is :failed(reason) {
     controller.pid.mode == :manual
@@ -267,6 +273,11 @@ pub fn run_trial(
 // Whether a reading before `end` is a degree or more above the baseline.
 spec fn has_risen(events: [Event], end: Int) -> Bool {
   3 <= end <= events.size and any at in 0..end { events[at].reading >= baseline(events) + 1 }
+}
+
+// Whether this reading and the one before it are both a degree or more above the baseline.
+spec fn is_clear_rise(events: [Event], at: Int) -> Bool {
+  2 <= at < events.size and min(events[at - 1].reading, events[at].reading) >= baseline(events) + 1
 }
 
 spec fn baseline(events: [Event]) -> Celsius {
