@@ -29,6 +29,7 @@
 14. On a shared circuit, the heater and the cooler are never on together.
 15. On a shared circuit, neither comes on until the other has been off for the whole pause.
 16. A lone wild reading never sets off a burst of heat.
+17. With a lower limit above 0%, a trial that runs out of heat never changes my gains.
 
 ## Other rules
 - A shared circuit's pause is from 0 to one less than the cycle. Any other panics as the controller

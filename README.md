@@ -186,12 +186,17 @@ still finishes its cycle, so it can be on for up to a cycle longer.
 | `stopped` | A reading stops the controller. |
 | `too_warm` | The first reading is less than 15 °C below the melting temperature, or any is at or above it. |
 | `unsteady` | A reading is more than 2 °C from the one before. |
+| `out_of_heat` | The lower limit is above 0%, and the trial would go on heating, but has used up its heat limit. |
 | `out_of_time` | The last reading that the time limit (1,800) allows brings no success. |
 | `interrupted` | The operator takes over. |
 
 The first that applies is the reason, and the first three also beat a success. A failure keeps the
 old gains, and leaves the operator in control, at the lower limit or at the setting that interrupted
 it. `give_back()` then goes on with the old gains.
+
+**If it runs out of heat,** let the vat come to rest, and try a new controller with a larger heat limit
+or a lower limit of 0%. A lower limit above 0% warms the vat too, and readings can't say whose heat
+they show. At 0%, a trial that has used up its heat just waits for the rise.
 
 **Which vats were tried.** Only simulated ones. A batch is good if it's ready within 7,200 ticks,
 counting the trial, and then stays within 1 °C of the holding temperature for 1,800 more, without
@@ -251,7 +256,8 @@ For every reading and target that 64 bits can hold, and every tuning and recipe,
 - **Trials.** One ends within its time limit, and its output is above the lower limit for no longer
   than its heat limit. Meanwhile the cooler is off, and no reading counts toward a stage. It's
   refused, and it fails, exactly as given above. It never succeeds before a reading is 1 °C above
-  the median of its first three. The gains change only as a trial succeeds, and the rest of the tuning never does.
+  the median of its first three. With a lower limit above 0%, it succeeds only if it heated until
+  two in a row were. The gains change only as a trial succeeds, and the rest of the tuning never does.
 - **Work.** A tick always ends, and allocates nothing.
 
 The proofs don't cover:

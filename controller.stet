@@ -101,7 +101,9 @@ pub fn Controller.start_trial(
 
   claim if fails { self == old self }
   claim if succeeds {
-    @trial is some(trial) and trial.is_new(time_limit, heat_limit)
+    @trial is some(trial)
+      and trial.is_new(time_limit, heat_limit)
+      and trial.has_other_heat == (@pid.tuning.low > 0)
   }
 
   claim @progress == old @progress and @pid == old @pid and @heater == old @heater
@@ -116,7 +118,7 @@ pub fn Controller.start_trial(
   if @pid.tuning.low == @pid.tuning.high { fail :equal_limits }
 
   power = @pid.tuning.high - @pid.tuning.low
-  @trial = Trial(time_limit, Pulse(heat_limit, power, @heater.cycle_ticks))
+  @trial = Trial(time_limit, Pulse(heat_limit, power, @heater.cycle_ticks), @pid.tuning.low > 0)
 }
 
 // Once this is `succeeded`, the new gains are in pid.tuning.

@@ -505,8 +505,16 @@ test "a trial's readings count toward a stop, and giving control back doesn't re
   expect controller.pid.tuning == Tuning { proportional: 40, integral: 0.12, derivative: 2200 }
 }
 
-test "a trial that sees no rise keeps to its heat limit, and runs out of time" {
-  (time_limit, heat_limit, low) = each<(Int, Int, Percent)>((1800, 300, 0), (50, 5, 10), (1, 1, 0))
+test "a trial that sees no rise keeps to its heat limit, and runs out of time or heat" {
+  (time_limit, heat_limit, low, ticks, ending) = each<(Int, Int, Percent, Int, TrialStatus)>(
+    (1800, 300, 0, 1800, :failed(:out_of_time)),
+    (50, 5, 0, 50, :failed(:out_of_time)),
+    (1, 1, 0, 1, :failed(:out_of_time)),
+    (50, 5, 10, 6, :failed(:out_of_heat)),
+    (50, 5, 0.01, 6, :failed(:out_of_heat)),
+    (50, 50, 10, 50, :failed(:out_of_time)),
+  )
+
   var controller = Controller(tuning: Tuning { low }), ticks_heated = 0
   if time_limit == 1800 {
     controller.start_trial()
@@ -514,13 +522,13 @@ test "a trial that sees no rise keeps to its heat limit, and runs out of time" {
     controller.start_trial(time_limit, heat_limit)
   }
 
-  for tick in 0..time_limit {
+  for tick in 0..ticks {
     expect controller.trial_status() == :running
     expect not controller.tick(if tick % 2 == 0 { 20 } else { 20.001 }).cooler
     if controller.pid.output > low { ticks_heated += 1 }
   }
 
-  expect controller.trial_status() == :failed(:out_of_time) and not controller.is_stopped
+  expect controller.trial_status() == ending and not controller.is_stopped
   expect controller.pid.mode == :manual and controller.pid.output == low
   expect ticks_heated == min(heat_limit, time_limit - 1)
 }
@@ -1093,7 +1101,7 @@ test "with a lower limit above 0%, a trial fails when it runs out of heat, and k
   expect kitchen.controller.trial_status() == :running
 
   kitchen.tick()
-  expect kitchen.controller.trial_status() is :failed(reason) and reason.name == "out_of_heat"
+  expect kitchen.controller.trial_status() == :failed(:out_of_heat)
   expect kitchen.controller.pid.mode == :manual and kitchen.controller.pid.output == 10
   expect not kitchen.controller.is_stopped
   expect kitchen.controller.pid.tuning

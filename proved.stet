@@ -249,7 +249,7 @@ pub fn run_trial(
       and trial.time_limit == time_limit
       and trial.pulse.heat_limit == heat_limit
       and trial.pulse.readings == done
-      and ticks_heated <= trial.pulse.ticks_heated
+      and ticks_heated == trial.pulse.ticks_heated
       and (if done == 0 {
         trial.first_reading is none
       } else {
@@ -257,6 +257,15 @@ pub fn run_trial(
       })
       and (if done < 3 { trial.baseline is none } else { trial.baseline == baseline(events) })
       and (not trial.pulse.has_risen() or has_risen(events, done))
+      and trial.has_other_heat == (tuning.low > 0)
+
+    invariant if tuning.low > 0 and controller.trial is some(trial) {
+      if trial.pulse.has_risen() {
+        is_clear_rise(events, ticks_heated)
+      } else {
+        ticks_heated == done
+      }
+    }
 
     operate(edit controller, event.operator)
     if controller.trial_status() != :running { break }

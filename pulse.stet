@@ -28,7 +28,7 @@ pub type Pulse {
   cycle_ticks: CycleTicks,
   pub readonly readings: Int where it >= 0 = 0,
   pub readonly ticks_heated: Int where it >= 0 = 0,
-  last_rise: Rise = 0,
+  pub readonly last_rise: Rise = 0,
   total_rise: i128 = 0,
   coast: Coast? = none,  // from when the readings have clearly risen
 }
@@ -37,10 +37,14 @@ pub type Pulse {
 
 pub fn Pulse.new(heat_limit: TrialTicks, power: Percent, cycle_ticks: CycleTicks) -> Pulse {
   claim result.heat_limit == heat_limit
-  claim result.readings == 0 and result.ticks_heated == 0 and not result.has_risen()
+  claim result.readings == 0 and result.ticks_heated == 0 and result.last_rise == 0
+  claim not result.has_risen()
 
   Pulse { heat_limit, power, cycle_ticks }
 }
+
+// Whether the readings have clearly risen, so that no more heat is needed.
+pub fn Pulse.has_risen(self) -> Bool { @coast is not none }
 
 // The first call has to come as one of the relay's cycles starts.
 pub fn Pulse.tick(edit self, rise: Rise) -> Step {
@@ -49,9 +53,11 @@ pub fn Pulse.tick(edit self, rise: Rise) -> Step {
   claim @heat_limit == old @heat_limit and @readings == old @readings + 1
   claim @ticks_heated == old @ticks_heated + if result == :heat { 1 } else { 0 }
 
-  // There are no gains until a reading has been a degree above the start.
+  // Until two readings in a row are a degree above the start, it heats if it may, and has no gains.
+  claim @last_rise == rise
+  claim @has_risen() == ((old self).has_risen() or (rise >= 1000 and old @last_rise >= 1000))
+  claim (result == :heat) == (not @has_risen() and old @ticks_heated < @heat_limit)
   claim if result is :adopt(_) { @has_risen() }
-  claim if @has_risen() { (old self).has_risen() or rise >= 1000 }
 
   claim never allocates
   claim terminates
@@ -136,6 +142,3 @@ fn Coast.tick(edit self, rise: Rise) -> Rise? {
   self = Coast { window_ticks: @window_ticks, level, steepest: max(@steepest, climb) }
   if @steepest > 0 and climb <= @steepest / 4 { level } else { none }
 }
-
-// Lets other modules' claims speak of whether the readings have clearly risen.
-pub spec fn Pulse.has_risen(self) -> Bool { @coast is not none }

@@ -5,7 +5,7 @@ import ./spikes { median }
 import ./units { Celsius }
 
 // If several come on one reading, the first is the reason.
-pub type TrialFailure = stopped | too_warm | unsteady | out_of_time | interrupted
+pub type TrialFailure = stopped | too_warm | unsteady | out_of_heat | out_of_time | interrupted
 
 pub type TrialStatus = not_asked | running | succeeded | failed(TrialFailure)
 
@@ -19,6 +19,7 @@ pub type Trial {
   pub readonly status: TrialStatus = :running,
   pub readonly time_limit: TrialTicks,
   pub readonly pulse: Pulse,
+  pub readonly has_other_heat: Bool,  // from a lower limit above 0%
   pub readonly first_reading: Celsius? = none,
   pub readonly last_reading: Celsius? = none,
 
@@ -28,14 +29,22 @@ pub type Trial {
 }
   claim @status != :not_asked
   claim if @status == :running { @pulse.readings < @time_limit }
+  claim if @baseline is some(baseline) {
+    @pulse.readings >= 3
+      and @last_reading is some(last)
+      and @pulse.last_rise == last.units - baseline.units
+  } else {
+    @pulse.last_rise == 0
+  }
 
-pub fn Trial.new(time_limit: TrialTicks, pulse: Pulse) -> Trial {
-  proved require pulse.readings == 0
+pub fn Trial.new(time_limit: TrialTicks, pulse: Pulse, has_other_heat: Bool = false) -> Trial {
+  proved require pulse.readings == 0 and pulse.last_rise == 0
 
   claim result.status == :running and result.time_limit == time_limit and result.pulse == pulse
   claim result.first_reading is none and result.last_reading is none and result.baseline is none
+  claim result.has_other_heat == has_other_heat
 
-  Trial { time_limit, pulse }
+  Trial { time_limit, pulse, has_other_heat }
 }
 
 // Takes one reading. `is_stuck` says whether that reading stops the controller.
@@ -60,6 +69,9 @@ pub fn Trial.tick(edit self, reading: Celsius, melt: Celsius, is_stuck: Bool) ->
   step = @pulse.tick(i128(reading.units) - (@baseline else reading).units)
   @status = if fault is some(failure) {
     :failed(failure)
+  } else if @has_other_heat and step == :wait and not @pulse.has_risen() {
+    // A rise may still come, but the readings couldn't say whose heat it was.
+    :failed(:out_of_heat)
   } else if step is :adopt(_) {
     :succeeded
   } else if @pulse.readings == @time_limit {
@@ -115,7 +127,7 @@ pub spec fn Trial.has_just_heated(self, before: Trial) -> Bool {
 }
 
 // Whether this trial is one reading on from `before`. It leaves open when the vat counts as
-// measured, so long as a reading has been a degree above the baseline.
+// measured, so long as two readings in a row have been a degree above the baseline.
 pub spec fn Trial.follows(
   self,
   before: Trial,
@@ -127,9 +139,15 @@ pub spec fn Trial.follows(
   is_too_warm = reading >= melt or (before.last_reading is none and reading > melt - 15)
   is_unsteady = before.last_reading is some(last) and not (last - 2 <= reading <= last + 2)
   is_out_of_time = before.pulse.readings + 1 >= before.time_limit
-  is_a_degree_up = @baseline is some(baseline) and reading >= baseline + 1
+  is_a_degree_up = @baseline is some(baseline)
+    and before.last_reading is some(previous)
+    and min(previous, reading) >= baseline + 1
+
+  needs_heat = not before.pulse.has_risen() and not is_a_degree_up
+  has_heat = before.pulse.ticks_heated < before.pulse.heat_limit
 
   @time_limit == before.time_limit
+    and @has_other_heat == before.has_other_heat
     and @first_reading == first
     and @last_reading == reading
     and (if before.pulse.readings == 2 and before.last_reading is some(second) {
@@ -139,14 +157,17 @@ pub spec fn Trial.follows(
     })
     and @pulse.heat_limit == before.pulse.heat_limit
     and @pulse.readings == before.pulse.readings + 1
-    and @pulse.ticks_heated >= before.pulse.ticks_heated
-    and (not @pulse.has_risen() or before.pulse.has_risen() or is_a_degree_up)
+    and @pulse.ticks_heated
+      == before.pulse.ticks_heated + (if needs_heat and has_heat { 1 } else { 0 })
+    and @pulse.has_risen() != needs_heat
     and if is_stuck {
       @status == :failed(:stopped)
     } else if is_too_warm {
       @status == :failed(:too_warm)
     } else if is_unsteady {
       @status == :failed(:unsteady)
+    } else if @has_other_heat and needs_heat and not has_heat {
+      @status == :failed(:out_of_heat)
     } else if @status == :succeeded {
       @pulse.has_risen()
     } else {

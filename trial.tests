@@ -10,8 +10,10 @@ fn status_after(
   time_limit: TrialTicks = 1800,
   is_stuck: Bool = false,
   melt: Celsius = 45,
+  heat_limit: TrialTicks = 300,
+  has_other_heat: Bool = false,
 ) -> TrialStatus {
-  var trial = Trial(time_limit, Pulse(300, 100, 10))
+  var trial = Trial(time_limit, Pulse(heat_limit, 100, 10), has_other_heat)
   for at, reading in readings {
     if trial.status != :running { panic("it ended before reading {at}") }
     step = trial.tick(reading, melt, is_stuck and at == readings.size - 1)
@@ -42,6 +44,8 @@ test "the first failure in the list is the reason" {
   expect status_after([20, hottest], 2, is_stuck: true) == :failed(:stopped)
   expect status_after([20, hottest], 2) == :failed(:too_warm)
   expect status_after([20, 30], 2) == :failed(:unsteady)
+  expect status_after([20, 30], 2, heat_limit: 1, has_other_heat: true) == :failed(:unsteady)
+  expect status_after([20, 20], 2, heat_limit: 1, has_other_heat: true) == :failed(:out_of_heat)
   expect status_after([20, 20], 2) == :failed(:out_of_time)
   expect status_after([20], 1) == :failed(:out_of_time)
 }
@@ -64,6 +68,12 @@ test "a success beats the time limit, and no other failure" {
 test "the degree of rise is counted from the middle one of the first three readings" {
   expect status_after([21.9, 20, 20, 21, 21, 22, 22, 22, 22, 22, 22]) == :succeeded
   expect status_after([19, 20, 20, 20.5] + List.filled(100, 20.999)) == :running
+}
+
+test "a trial isn't out of heat if it needs no more than it had" {
+  expect status_after(measurable, heat_limit: 3, has_other_heat: true) == :succeeded
+  expect status_after(measurable[..3], heat_limit: 2, has_other_heat: true) == :failed(:out_of_heat)
+  expect status_after(measurable, heat_limit: 2) == :succeeded
 }
 
 test "only a trial that's running can be interrupted" {
