@@ -416,17 +416,12 @@ pub fn run_past_wild_reading(controller: Controller, events: [Event], at: Int) -
 
   var misled = copy controller, twin = copy controller
   for done, event in events {
+    // The two differ only in what they've counted, and in the last reading that they had.
     invariant are_twins(misled, twin)
 
-    // The wild reading finds the one before it trusted, and is forgotten after the next.
+    // The wild reading finds the one before it trusted, and leaves it so.
     invariant if done > 0 { misled.spikes.last_reading == events[done - 1].reading }
     invariant if at <= done <= at + 1 { misled.spikes.last_trusted == before }
-    invariant twin.spikes.last_trusted == misled.spikes.last_trusted
-    invariant if done == at + 1 {
-      twin.spikes.last_reading == neighbour
-    } else {
-      twin.spikes == misled.spikes
-    }
 
     operate(edit misled, event.operator)
     operate(edit twin, event.operator)
