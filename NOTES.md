@@ -1,10 +1,7 @@
 # Notes
 
 ## Open questions
-- On a shared circuit, may the heater ever give up some of its share so that the cooler can run? It's
-  taken that it may not, because of rule 5. So a lower limit or an operator's setting that leaves no
-  gap longer than two pauses keeps the cooler off, and the batch may never cool. With a cycle of 10,
-  that's 60% or more at a pause of 2, and 10% or more at a pause of 5.
+None.
 
 ## Rules that must always hold
 1. The heater is never asked for more or less than the limits that I set.
@@ -34,7 +31,7 @@
 ## Other rules
 - A shared circuit's pause is from 0 to one less than the cycle. Any other panics as the controller
   is made.
-- On a shared circuit, the heater works as it would alone, and the cooler gives way. While cooling,
+- On a shared circuit, the heater never gives up its share, and the cooler gives way. While cooling,
   it's on for each tick that's more than a pause after the heater was last on, and more than a pause
   before the next cycle starts, unless it's resting. That's so even if the next cycle turns out to
   have no heat, since a reading or the operator could still ask for all of it.
@@ -43,16 +40,17 @@
 - The stages and the cooler go by the readings, even while the operator has the heater, unless the
   controller is stopped or the reading is a trial's. So the cooler can rest under manual control,
   but only if the operator's setting is the upper limit.
-- The wait for the cooler's first rest goes by the trusted temperature, so a lone wild reading doesn't
-  restart it.
+- The wait for the cooler's first rest goes by the trusted temperature, so a lone wild reading
+  doesn't restart it.
 - The output starts at its lower limit, and the integral goes back there when cooling ends or is
   abandoned, even if the operator has the heater or the output is at that limit. So a stop while
   cooling clears the integral, and any other stop keeps it.
-- A reading counts toward a stop by the target when it arrives. So one that would both finish a stage
-  and complete a run stops the controller.
+- A reading counts toward a stop by the target when it arrives. So one that would both finish a
+  stage and complete a run stops the controller.
 - The reading on the tick that a ramp ends doesn't count toward a stop. The next one can, and it's
   compared with the reading before it, whoever had the heater then.
-- The derivative follows the reading and not the error, is smoothed, and is at most 100% either way.
+- The derivative follows the temperature and not the error, is smoothed, and is at most 100% either
+  way.
 - When control comes back, the integral moves toward the operator's output only as far as the three
   terms need to add up to it. If that output is at a limit, the integral stays as it was.
 - The ramp after manual control ends on the first tick that it meets the controller's own output.
@@ -63,7 +61,8 @@
   at once. Otherwise the trusted temperature moves only as far as the last two readings both go.
 - A stage has no time limit of its own. One whose target is out of reach can wait forever.
 - A cycle's on-time comes in one piece at its start. What rounding leaves over goes to later cycles.
-- One reading that's off target restarts a stage's dwell, and the wait for the chocolate to be ready.
+- One reading that's off target restarts a stage's dwell, and the wait for the chocolate to be
+  ready.
 - The cold margin is from 0 to 100 °C, like a recipe's other temperatures.
 - A trial that's refused for several reasons gives the first of these: one was already asked for,
   there has been a reading, the operator has taken over, the limits are equal.
@@ -74,5 +73,5 @@
 - A trial's success clears the derivative term, which was worked out with the old gain.
 - If a trial's readings make no sense as a vat's, or call for a gain above 1,000,000, it hasn't
   measured the vat. It goes on, without heating, until it has or it fails.
-- The simulated thermometer reports hundredths of a degree, up to 63 ticks late. The simulated jacket
-  stops warming at 100 °C.
+- The simulated thermometer reports hundredths of a degree, up to 63 ticks late. The simulated
+  jacket stops warming at 100 °C.

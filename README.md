@@ -45,8 +45,9 @@ The demo charts a whole batch, in which an operator steps in:
 | `trial_status()` | Returns `not_asked`, `running`, `succeeded` or `failed(reason)`. |
 | `pid.tuning` | Has the gains in use, and can be given to a later controller. |
 
-A `Percent` is from 0 to 100, and `Percent(n)` panics on anything else, before `take_over` can refuse
-it. So check an operator's number with `Percent.of(n)`, which returns none if it's out of range.
+A `Percent` is from 0 to 100, and `Percent(n)` panics on anything else, before `take_over` can
+refuse it. So check an operator's number with `Percent.of(n)`, which returns none if it's out of
+range.
 
 For milk chocolate, pass `Recipe { melt: 45, cool: 26, hold: 29.5, spoils_above: 32 }`. To cap the
 heater, pass `Tuning { high: 80 }`. Temperatures, percents and gains are written as decimals and
@@ -80,9 +81,11 @@ so handing back at 99% warms held chocolate more than at 100%: to about 33.4 °C
 move the heater. The controller steers by the last temperature that it trusted, until the next
 reading bears the jump out. So a change that lasts is acted on by its second reading.
 - Blips of 2 °C or less may be taken as true, and can still set off a burst of heat. So can two wild
-  readings in a row, or a wild first reading, which has nothing to be compared with.
+  readings in a row that go the same way, or a wild first reading, which has nothing to be compared
+  with.
 - The stages, the stop and a trial's failures count every reading as it came. So a wild one restarts
-  a dwell or the wait to be ready, and fails a trial.
+  a dwell or the wait to be ready, and fails a trial. If it completes a run that's too warm or too
+  cold, as it can alone with a `spoil_ticks` of 1, the batch is melted again.
 - A `Pid` that's used alone takes every reading as true.
 
 **A stuck thermometer.** A reading counts toward a stop if it's below the target, is no higher than
@@ -129,9 +132,12 @@ pause above 0, the cooler's relay switches every cycle. With a pause of 2, while
     heater at 30%   ###..ccc..###..ccc..
     heater at 60%   ######....######....
 
-**Keep the lower limit at 0%, or leave the cooler room.** It can't run in a gap that's no longer than
-two pauses, so a lower limit or an operator's setting can keep a batch from ever cooling. In the
-default vat, a lower limit of 10% does that with a pause of 5. A longer cycle leaves more room.
+**Keep the lower limit at 0%, or leave the cooler room.** It can't run in a gap that's no longer
+than two pauses, so a lower limit or an operator's setting can keep a batch from ever cooling. In
+the default vat, a lower limit of 10% does that with a pause of 5. A longer cycle leaves more room.
+
+**Run a trial for any vat but the default one.** The default gains are promised only for that vat.
+In another, they may make a good batch with no shared circuit, and never finish cooling with one.
 
 The default batch is ready on tick 1,795 with no shared circuit, 1,799 with a pause of 0, 1,902 with
 a pause of 2, and 3,029 with a pause of 9. Each of those is good, in the sense given below.
@@ -172,11 +178,11 @@ fn main() {
 the operator has taken over, or if the output's two limits are equal.
 
 **How it measures.** The output is at its upper limit until two readings in a row are 1 °C above the
-start, and then at its lower limit until the readings level off. The start is the median of the
-first three readings, so one of those can be off. That shows how much heat a degree
+start, and then at its lower limit until the readings level off. That shows how much heat a degree
 takes, and how late it shows, and the gains come from those. It takes about 4 minutes in the default
 vat, and 7 in the example's. Meanwhile the stage is melting, the cooler is off, and readings count
 toward a stop but not toward a stage. After a success, control is automatic, with the new gains.
+The start is the median of the first three readings, so any one of those can be a little off.
 
 The heat limit (300) is the most ticks that the output spends above its lower limit. The heater
 still finishes its cycle, so it can be on for up to a cycle longer.
@@ -194,9 +200,9 @@ The first that applies is the reason, and the first three also beat a success. A
 old gains, and leaves the operator in control, at the lower limit or at the setting that interrupted
 it. `give_back()` then goes on with the old gains.
 
-**If it runs out of heat,** let the vat come to rest, and try a new controller with a larger heat limit
-or a lower limit of 0%. A lower limit above 0% warms the vat too, and readings can't say whose heat
-they show. At 0%, a trial that has used up its heat just waits for the rise.
+**If it runs out of heat,** let the vat come to rest, and try a new controller with a larger heat
+limit or a lower limit of 0%. A lower limit above 0% warms the vat too, and readings can't say whose
+heat they show. At 0%, a trial that has used up its heat just waits for the rise.
 
 **Which vats were tried.** Only simulated ones. A batch is good if it's ready within 7,200 ticks,
 counting the trial, and then stays within 1 °C of the holding temperature for 1,800 more, without
@@ -207,7 +213,8 @@ ever passing 50 °C, stopping or restarting.
   24 °C, cold water 13 to 18 °C, heater rise 0.15 to 0.6, probe lag 5 to 90, and delay 0 to 63. With
   the default settings, 998 make a good batch, against 425 with no trial. One of the other two
   passes 50 °C while melting, and one stops. On a shared circuit, 999 do, with each pause from 0 to
-  9. The test asks for 950.
+  9. With one reading of 85 °C or −127 °C once it's ready, 998 do. So do 998 that start at their
+  room's temperature, with a first reading that's 1 °C low or high. The test asks for 950.
 
 ## What's proved
 For every reading and target that 64 bits can hold, and every tuning and recipe, these hold of a
@@ -257,7 +264,8 @@ For every reading and target that 64 bits can hold, and every tuning and recipe,
   than its heat limit. Meanwhile the cooler is off, and no reading counts toward a stage. It's
   refused, and it fails, exactly as given above. It never succeeds before a reading is 1 °C above
   the median of its first three. With a lower limit above 0%, it succeeds only if it heated until
-  two in a row were. The gains change only as a trial succeeds, and the rest of the tuning never does.
+  two in a row were. The gains change only as a trial succeeds, and the rest of the tuning never
+  does.
 - **Work.** A tick always ends, and allocates nothing.
 
 The proofs don't cover:
@@ -269,7 +277,8 @@ The proofs don't cover:
 - **An earlier controller's relays.** On a shared circuit, keep both relays off for the pause
   yourself before a new controller's first tick.
 - **That a ramp ever ends.** One can keep missing an output that moves away from it, or that a noisy
-  thermometer throws from side to side. Until it ends, a stuck thermometer can't stop the controller.
+  thermometer throws from side to side. Until it ends, a stuck thermometer can't stop the
+  controller.
 
 ## What's only tested
 - That the proved formulas for the three terms are the textbook's, by comparison with a
@@ -278,8 +287,8 @@ The proofs don't cover:
   numbers given above.
 - That batches on a shared circuit are good, in the default vat or after a trial, and how long they
   take. Also that a pause that's out of range is rejected.
-- That a trial ever succeeds, how it measures, and that the gains it finds are good in the vats given
-  above. REVIEWS.md has a trial that succeeds with bad gains, and a shared circuit's bad batch.
+- That a trial ever succeeds, how it measures, and that the gains it finds are good in the vats
+  given above, even if one of its first three readings is off.
 - That a capped heater makes a good batch in the default vat.
 - That a good batch stays good after a lone wild reading, and that wild readings which come close
   together are ignored too, unless two in a row go the same way.
@@ -288,7 +297,7 @@ The proofs don't cover:
 - That a ready batch in the default vat isn't overheated by a hand-back after up to 20 seconds at
   any setting.
 - That a tick's work is constant. It has no loops. test/thousand_batches.stet times 1,000 batches of
-  5,000 ticks, in varied vats and with wild readings mixed in, which take about 0.15 s.
+  5,000 ticks, in varied vats and with wild readings mixed in, which take about 0.2 s.
   test/largest_settings.stet times a batch whose cycle, stages and wait for a stop are each a
   million ticks long, with and without the longest pause, and a trial that lasts for millions.
 

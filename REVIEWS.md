@@ -1,4 +1,6 @@
 # Reviews
+Nothing below is still open. Bugs 2 to 5 and question 1 were fixed for the ticket "Five ways to lose
+a batch", and its owner decided that the rest stay as they are.
 
 ## 2027-01-06, of 494b152
 Three bugs, all in how well a batch goes. No proved rule was seen to break.
