@@ -921,13 +921,10 @@ test "one wild reading doesn't lead to a stop in the default vat" {
   kitchen.expect_to_hold_after(85)
 }
 
-type Excess = Celsius where 2.1 <= it <= 1_000_000
-
-test "a lone wild reading never sets off a burst of heat" (at: BatchTick, excess: Excess) {
-  var calm = Kitchen()
-  calm.run(1 + at)
-  var misled = copy calm, extra_ticks = 0
-  error = each(excess, -excess)
+// Puts an error in one reading. Returns the most that this changes the heater's total on-time, over
+// the next minute.
+fn ticks_changed_by(error: Celsius, take calm: Kitchen) -> Int {
+  var misled = copy calm, extra_ticks = 0, most = 0
   for tick in 0..60 {
     ours = misled.controller.tick(misled.vat.reading() + if tick == 0 { error } else { 0 })
     theirs = calm.controller.tick(calm.vat.reading())
@@ -936,11 +933,31 @@ test "a lone wild reading never sets off a burst of heat" (at: BatchTick, excess
     if misled.stage() != calm.stage() { break }
     if ours.heater { extra_ticks += 1 }
     if theirs.heater { extra_ticks -= 1 }
-    expect extra_ticks.abs() <= 1
+    most = max(most, extra_ticks.abs())
 
     misled.vat.tick(ours)
     calm.vat.tick(theirs)
   }
+
+  most
+}
+
+type Excess = Celsius where 2.1 <= it <= 1_000_000
+
+test "a lone wild reading never sets off a burst of heat" (at: BatchTick, excess: Excess) {
+  var kitchen = Kitchen()
+  kitchen.run(1 + at)
+
+  // The relay rounds by up to a tick. On a steep climb, steering by the reading before can add one.
+  may_climb = kitchen.stage() != :cooling and not kitchen.controller.progress.is_ready()
+  allowed = if may_climb { 2 } else { 1 }
+  expect ticks_changed_by(each(excess, -excess), kitchen) <= allowed
+}
+
+test "on a steep climb, a wild reading as a cycle starts is worth two ticks of heat" {
+  var kitchen = Kitchen()
+  kitchen.run(each(530, 540, 1550))
+  expect ticks_changed_by(each(2.1, -100), kitchen) == 2
 }
 
 test "a change that lasts is acted on by its second reading" {
