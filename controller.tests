@@ -1135,3 +1135,90 @@ test "a trial succeeds with enough heat, or with a lower limit of 0%" {
   kitchen.expect_ready_and_steady()
   expect kitchen.controller.trial_status() == :succeeded
 }
+
+test "a trial in the default vat keeps its gains and its timing" {
+  var kitchen = Kitchen { controller: on_trial(), vat: Vat() }
+  for tick in 1..=2071 {
+    kitchen.tick()
+    stage = if tick < 905 { Stage.melting } else if tick < 1788 { :cooling } else { :holding }
+    expect kitchen.controller.trial_status() == if tick < 216 { :running } else { :succeeded }
+    expect kitchen.stage() == stage and kitchen.controller.progress.is_ready() == (tick == 2071)
+  }
+
+  expect kitchen.controller.pid.tuning
+    == Tuning { proportional: 36.795989, integral: 0.124732, derivative: 1085.481682 }
+}
+
+test "with a lower limit of 0%, too short a heat limit fails a trial as stopped" {
+  (heat_limit, ends_at, ending) =
+    each<(TrialTicks, Int, TrialStatus)>((20, 458, :failed(:stopped)), (21, 214, :succeeded))
+
+  var kitchen = Kitchen()
+  kitchen.controller.start_trial(heat_limit: heat_limit)
+  kitchen.run(ends_at - 1)
+  expect kitchen.controller.trial_status() == :running
+  kitchen.run(1)
+  expect kitchen.controller.trial_status() == ending
+  expect (kitchen.controller.pid.tuning == Tuning {}) == (ending != :succeeded)
+}
+
+test "a wild reading restarts the run toward a stop if it's high, and adds to it if it's low" {
+  (wild, stops_at) = each<(Celsius, Int)>((85, 600), (-127, 300))
+  var controller = Controller()
+  for tick in 1..=stops_at {
+    controller.feed(if tick == 300 { wild } else { 20 }, 1)
+    expect controller.is_stopped == (tick == stops_at)
+  }
+}
+
+test "a wild first reading is taken as true, and costs a cycle of heat" {
+  var controller = Controller()
+  for tick in 1..=20 {
+    expect controller.tick(if tick == 1 { -127 } else { 45 }).heater == (tick <= 10)
+    expect controller.pid.output == if tick <= 2 { 100 } else { 0 }
+  }
+}
+
+test "a lone wild reading starts a ready batch again, if one warm reading spoils it" {
+  var controller = Controller(Recipe { dwell_ticks: 1, spoil_ticks: 1 })
+  for reading in [Celsius(45), 27, 31.5, 31.5, 85] {
+    controller.feed(reading, 1)
+    expect controller.progress.is_ready() == (reading == 31.5)
+  }
+
+  expect controller.progress.stage == :melting and not controller.is_stopped
+}
+
+test "the integral goes back to the lower limit if the chocolate sets while cooling" {
+  tuning = Tuning { proportional: 0, integral: 0, derivative: 0, low: 10, handover_step: 100 }
+  var controller = Controller(Recipe { dwell_ticks: 3 }, tuning)
+  controller.feed(45, 3)
+  controller.take_over(30)
+  controller.give_back()
+  for reading in [Celsius(26), 26, 24, 24] {
+    controller.feed(reading, 1)
+    expect controller.progress.stage == :cooling and controller.pid.output == 30
+  }
+
+  expect not controller.tick(24).cooler
+  expect controller.progress.stage == :melting and controller.pid.output == 10
+}
+
+test "the cooler rests on a shared circuit too, and comes back once the vat is warmer" {
+  circuit = SharedCircuit { pause_ticks: 2 }
+  recipe = Recipe { dwell_ticks: 3 }
+  var controller = Controller(recipe, Tuning { high: 40 }, shared_circuit: circuit)
+  controller.take_over(40)
+  expect controller.draw([45, 45, 45] + List.filled(7, 28)) == "####..cc.."
+  expect controller.draw(List.filled(10, 26)) == "####......"
+  expect controller.draw(List.filled(10, 28)) == "####..cc.."
+}
+
+test "a trial that's refused for several reasons gives the first" {
+  var controller = Controller(tuning: Tuning { low: 40, high: 40 })
+  expect controller.start_trial() fails :equal_limits
+  controller.take_over(40)
+  expect controller.start_trial() fails :taken_over
+  controller.feed(20, 1)
+  expect controller.start_trial() fails :already_read
+}
