@@ -1,31 +1,47 @@
 import sim
 import tasks
 
+import ./pid { Gains, are_gains_near }
 import ./stages { Stage }
 import ./vat { Vat, VatSetup }
 
 type Kitchen { controller: Controller, vat: Vat }
 
-fn Kitchen.new(setup: VatSetup = VatSetup {}, recipe: Recipe = Recipe {}) -> Kitchen {
-  Kitchen { controller: Controller(recipe), vat: Vat(setup) }
+fn Kitchen.new(controller: Controller = Controller(), setup: VatSetup = VatSetup {}) -> Kitchen {
+  Kitchen { controller, vat: Vat(setup) }
 }
 
-fn Kitchen.tick(edit self) { @vat.tick(@controller.tick(@vat.reading())) }
+fn Kitchen.tick(edit self) -> ignorable Switches { @misread(@vat.reading()) }
 
-fn Kitchen.misread(edit self, reading: Celsius) { @vat.tick(@controller.tick(reading)) }
+// Runs a tick on which the controller gets this reading in place of the thermometer's.
+fn Kitchen.misread(edit self, reading: Celsius) -> ignorable Switches {
+  switches = @controller.tick(reading)
+  @vat.tick(switches)
+  switches
+}
 
 fn Kitchen.run(edit self, ticks: Int) {
   for _ in 0..ticks { @tick() }
 }
 
+fn Kitchen.finish_trial(edit self) {
+  while @controller.trial_status() == :running { @tick() }
+}
+
 fn Kitchen.stage(self) -> Stage { @controller.progress.stage }
+
+fn Kitchen.gains(self) -> Gains {
+  Tuning { proportional, integral, derivative, .. } = @controller.pid.tuning
+  Gains { proportional, integral, derivative }
+}
 
 fn Kitchen.is_near(self, target: Celsius, margin: Celsius) -> Bool {
   target - margin <= @vat.chocolate() <= target + margin
 }
 
-// Runs a batch, and judges it by the chocolate's true temperature and not by the thermometer.
-fn Kitchen.expect_good_batch(edit self, ticks: Int) {
+// Runs for this long, and expects each stage in turn to bring the chocolate's true temperature
+// close to its target. That's stricter about overshoot than expect_good_batch.
+fn Kitchen.expect_accurate_stages(edit self, ticks: Int) {
   recipe = @controller.progress.recipe
   var stages: List<Stage> = [:melting]
   for _ in 0..ticks {
@@ -55,19 +71,20 @@ test "dark, milk and white chocolate are each tempered within an hour" {
     Recipe { melt: 40, cool: 25, hold: 28.5, spoils_above: 31 },
   )
 
-  var kitchen = Kitchen(recipe: recipe)
-  kitchen.expect_good_batch(3600)
+  var kitchen = Kitchen(Controller(recipe))
+  kitchen.expect_accurate_stages(3600)
 }
 
 test "the same gains cope with other rooms, heaters and thermometers" {
-  var kitchen = Kitchen(VatSetup {
+  setup = VatSetup {
     room: each(15, 26),
     heater_rise: each(0.16, 0.25),
     probe_lag_ticks: each(1, 30),
     delay_ticks: each(0, 20),
-  })
+  }
 
-  kitchen.expect_good_batch(4500)
+  var kitchen = Kitchen(setup: setup)
+  kitchen.expect_accurate_stages(4500)
 }
 
 test "a wild reading at any point doesn't spoil the batch" {
@@ -75,8 +92,7 @@ test "a wild reading at any point doesn't spoil the batch" {
   glitch_at = each(0..36) * 100
   wild = Celsius.units(each(Int.min_value(), Int.max_value()))
   for tick in 0..4500 {
-    reading = if tick == glitch_at { wild } else { kitchen.vat.reading() }
-    kitchen.vat.tick(kitchen.controller.tick(reading))
+    if tick == glitch_at { kitchen.misread(wild) } else { kitchen.tick() }
     if kitchen.stage() == :holding { expect kitchen.vat.chocolate() < 32.5 }
   }
 
@@ -110,12 +126,12 @@ test "chocolate that the operator overheats is tempered again" {
   kitchen.run(180)
   expect kitchen.stage() == :melting
   kitchen.controller.give_back()
-  kitchen.expect_good_batch(3600)
+  kitchen.expect_accurate_stages(3600)
 }
 
 // A ready batch, just after the operator has had the heater for this long.
 fn boosted(ticks: Int, tuning: Tuning = Tuning {}, output: Percent = 100) -> Kitchen {
-  var kitchen = Kitchen { controller: Controller(tuning: tuning), vat: Vat() }
+  var kitchen = Kitchen(Controller(tuning: tuning))
   kitchen.run(3600)
   kitchen.controller.take_over(output) catch e { panic("{e}") }
   kitchen.run(ticks)
@@ -207,7 +223,7 @@ test "a thermometer that sticks just below the target doesn't burn a ready batch
   var kitchen = Kitchen()
   kitchen.run(3600)
   for tick in 1..=7200 {
-    kitchen.vat.tick(kitchen.controller.tick(31.4))
+    kitchen.misread(31.4)
     expect kitchen.vat.chocolate() < 32.5
     if tick >= 300 {
       expect kitchen.controller.is_stopped and not kitchen.controller.progress.is_ready()
@@ -361,7 +377,7 @@ test "the stop misses a reading that's stuck at the target, or wrong but flicker
   var kitchen = Kitchen()
   kitchen.run(3600)
   for tick in 0..7200 {
-    kitchen.vat.tick(kitchen.controller.tick(if tick % 2 == 0 { even } else { odd }))
+    kitchen.misread(if tick % 2 == 0 { even } else { odd })
   }
 
   expect not kitchen.controller.is_stopped and kitchen.controller.progress.is_ready()
@@ -391,7 +407,7 @@ test "chocolate that has set is melted and cooled again before it's called ready
 
   kitchen.controller.give_back()
   var after_an_hour = copy kitchen
-  after_an_hour.expect_good_batch(3600)
+  after_an_hour.expect_accurate_stages(3600)
 
   kitchen.run(1900)
   expect kitchen.controller.progress.is_ready() and not kitchen.controller.is_stopped
@@ -615,8 +631,8 @@ test "a trial is refused after another, a reading or a take-over, or if the limi
 
 test "after a success, control is automatic, with the new gains and the integral at its lowest" {
   tuning = Tuning { low: 5, derivative: each(0, 1_000_000), smoothing_ticks: 50 }
-  var kitchen = Kitchen { controller: on_trial(tuning), vat: Vat() }
-  while kitchen.controller.trial_status() == :running { kitchen.tick() }
+  var kitchen = Kitchen(on_trial(tuning))
+  kitchen.finish_trial()
   expect kitchen.controller.trial_status() == :succeeded
   expect kitchen.controller.progress == Progress() and kitchen.controller.pid.output == 5
 
@@ -629,8 +645,8 @@ test "after a success, control is automatic, with the new gains and the integral
   expect kitchen.controller.trial_status() == :succeeded
 }
 
-// Judges a batch as README.md does, by the chocolate's true temperature.
-fn Kitchen.expect_ready_and_steady(edit self) {
+// Runs a batch of dark chocolate, and expects it to be good, as README.md defines that.
+fn Kitchen.expect_good_batch(edit self) {
   var ticks = 0, ticks_left = 1800, has_been_ready = false
   while ticks_left > 0 {
     was_holding = @stage() == :holding
@@ -649,48 +665,42 @@ fn Kitchen.expect_ready_and_steady(edit self) {
 const slow_vat = VatSetup { probe_lag_ticks: 60, delay_ticks: 63 }
 
 test "the gains from a trial make a good batch in a slow vat, and another with no trial" {
-  var first = Kitchen { controller: on_trial(), vat: Vat(slow_vat) }
-  first.expect_ready_and_steady()
+  var first = Kitchen(on_trial(), slow_vat)
+  first.expect_good_batch()
   expect first.controller.trial_status() == :succeeded
 
   learned = first.controller.pid.tuning
-  var second = Kitchen { controller: Controller(tuning: learned), vat: Vat(slow_vat) }
-  second.expect_ready_and_steady()
+  var second = Kitchen(Controller(tuning: learned), slow_vat)
+  second.expect_good_batch()
   expect second.controller.trial_status() == :not_asked
 }
 
-// The tuning after a trial in the slow vat, whose readings are rounded to this many thousandths.
-fn learned_with_readings_to(step: Int) -> Tuning {
-  var controller = on_trial(), vat = Vat(slow_vat)
-  while controller.trial_status() == :running {
-    vat.tick(controller.tick(Celsius.units((vat.reading().units + step / 2) / step * step)))
+// The gains after a trial in the slow vat, whose readings are rounded to this many thousandths.
+fn learned_with_readings_to(step: Int) -> Gains {
+  var kitchen = Kitchen(on_trial(), slow_vat)
+  while kitchen.controller.trial_status() == :running {
+    kitchen.misread(Celsius.units((kitchen.vat.reading().units + step / 2) / step * step))
   }
 
-  if controller.trial_status() != :succeeded { panic("{controller.trial_status()}") }
-  controller.pid.tuning
-}
-
-// Each gain has to be within 25% of the right one.
-fn expect_gains_near(found: Tuning, right: Tuning) {
-  expect (found.proportional - right.proportional).abs() * 4 <= right.proportional
-  expect (found.integral - right.integral).abs() * 4 <= right.integral
-  expect (found.derivative - right.derivative).abs() * 4 <= right.derivative
+  status = kitchen.controller.trial_status()
+  if status != :succeeded { panic("{status}") }
+  kitchen.gains()
 }
 
 test "readings to a tenth of a degree give nearly the same gains" {
-  expect_gains_near(learned_with_readings_to(100), learned_with_readings_to(10))
+  expect are_gains_near(learned_with_readings_to(100), learned_with_readings_to(10))
 }
 
 test "a trial makes a good batch in the default vat" {
-  var kitchen = Kitchen { controller: on_trial(), vat: Vat() }
-  kitchen.expect_ready_and_steady()
+  var kitchen = Kitchen(on_trial())
+  kitchen.expect_good_batch()
   expect kitchen.controller.trial_status() == :succeeded
 }
 
 test "a trial makes a good batch with a capped heater and a longer cycle, and keeps the cap" {
   setup = VatSetup { heater_rise: 0.6, probe_lag_ticks: 60, delay_ticks: 40 }
-  var kitchen = Kitchen { controller: on_trial(Tuning { high: 50 }, 20), vat: Vat(setup) }
-  kitchen.expect_ready_and_steady()
+  var kitchen = Kitchen(on_trial(Tuning { high: 50 }, 20), setup)
+  kitchen.expect_good_batch()
   expect kitchen.controller.trial_status() == :succeeded
 
   Tuning { low, high, smoothing_ticks, handover_step, .. } = kitchen.controller.pid.tuning
@@ -774,23 +784,16 @@ test "a pause has to be 0 or more, and shorter than a cycle" {
 }
 
 test "with no shared circuit, the heater is on for 69 of the cooler's 669 ticks" {
-  var controller = Controller(), vat = Vat(), drawing = ""
-  for _ in 0..3600 {
-    switches = controller.tick(vat.reading())
-    vat.tick(switches)
-    drawing.add(mark(switches))
-  }
-
+  var kitchen = Kitchen(), drawing = ""
+  for _ in 0..3600 { drawing.add(mark(kitchen.tick())) }
   expect drawing.count("!") == 69 and drawing.count("c") == 669 - 69
 }
 
 // Runs the default vat until it's ready, and draws its ticks.
-fn draw_batch(fresh: Controller) -> Text {
-  var controller = copy fresh, vat = Vat(), drawing = ""
-  while not controller.progress.is_ready() and drawing.size < 7200 {
-    switches = controller.tick(vat.reading())
-    vat.tick(switches)
-    drawing.add(mark(switches))
+fn draw_batch(controller: Controller) -> Text {
+  var kitchen = Kitchen(controller), drawing = ""
+  while not kitchen.controller.progress.is_ready() and drawing.size < 7200 {
+    drawing.add(mark(kitchen.tick()))
   }
 
   drawing
@@ -798,7 +801,7 @@ fn draw_batch(fresh: Controller) -> Text {
 
 test "a shared circuit leaves melting as it was, and never has both relays within a pause" {
   pause_ticks = each(0..10)
-  var shared = Kitchen { controller: sharing(pause_ticks), vat: Vat() }, separate = Kitchen()
+  var shared = Kitchen(sharing(pause_ticks)), separate = Kitchen()
   for _ in 0..800 {
     shared.tick()
     separate.tick()
@@ -823,8 +826,8 @@ test "a longer pause makes the default batch take longer" {
 }
 
 test "the default vat makes a good batch on a shared circuit, with any pause" {
-  var kitchen = Kitchen { controller: sharing(each(0..10)), vat: Vat() }
-  kitchen.expect_ready_and_steady()
+  var kitchen = Kitchen(sharing(each(0..10)))
+  kitchen.expect_good_batch()
 }
 
 test "milk and white chocolate are tempered on a shared circuit too" {
@@ -833,12 +836,12 @@ test "milk and white chocolate are tempered on a shared circuit too" {
     Recipe { melt: 40, cool: 25, hold: 28.5, spoils_above: 31 },
   )
 
-  var kitchen = Kitchen { controller: sharing(each(0, 2, 9), recipe), vat: Vat() }
-  kitchen.expect_good_batch(4500)
+  var kitchen = Kitchen(sharing(each(0, 2, 9), recipe))
+  kitchen.expect_accurate_stages(4500)
 }
 
 test "a trial ends on the same tick, with the same gains, on a shared circuit" {
-  var shared = Kitchen { controller: sharing(2), vat: Vat() }, separate = Kitchen()
+  var shared = Kitchen(sharing(2)), separate = Kitchen()
   shared.controller.start_trial()
   separate.controller.start_trial()
   while separate.controller.trial_status() == :running {
@@ -893,8 +896,8 @@ test "the README's slow vat and capped heater make good batches on a shared circ
   circuit = SharedCircuit { pause_ticks: each(0, 2, cycle_ticks - 1) }
   var controller = Controller(tuning: tuning, cycle_ticks: cycle_ticks, shared_circuit: circuit)
   controller.start_trial()
-  var kitchen = Kitchen { controller, vat: Vat(setup) }
-  kitchen.expect_ready_and_steady()
+  var kitchen = Kitchen(controller, setup)
+  kitchen.expect_good_batch()
 }
 
 // Gives a ready batch one wild reading, and judges the next 1,800 ticks.
@@ -910,7 +913,7 @@ fn Kitchen.expect_to_hold_after(edit self, wild: Celsius) {
 
 test "one wild reading doesn't spoil ready chocolate in a vat with a strong heater" {
   setup = VatSetup { heater_rise: 0.6, probe_lag_ticks: 60, delay_ticks: 40 }
-  var kitchen = Kitchen { controller: on_trial(cycle_ticks: 20), vat: Vat(setup) }
+  var kitchen = Kitchen(on_trial(cycle_ticks: 20), setup)
   kitchen.run(each(6000..=6019) - 1)
   kitchen.expect_to_hold_after(each(85, 40, 20, -127))
 }
@@ -926,17 +929,14 @@ test "one wild reading doesn't lead to a stop in the default vat" {
 fn ticks_changed_by(error: Celsius, take calm: Kitchen) -> Int {
   var misled = copy calm, extra_ticks = 0, most = 0
   for tick in 0..60 {
-    ours = misled.controller.tick(misled.vat.reading() + if tick == 0 { error } else { 0 })
-    theirs = calm.controller.tick(calm.vat.reading())
+    ours = misled.misread(misled.vat.reading() + if tick == 0 { error } else { 0 })
+    theirs = calm.tick()
 
     // It restarts a dwell, so a stage may last longer.
     if misled.stage() != calm.stage() { break }
     if ours.heater { extra_ticks += 1 }
     if theirs.heater { extra_ticks -= 1 }
     most = max(most, extra_ticks.abs())
-
-    misled.vat.tick(ours)
-    calm.vat.tick(theirs)
   }
 
   most
@@ -974,8 +974,7 @@ test "chocolate that sets while cooling is melted and cooled again before it's c
   kitchen.run(1614 - 900)
   expect kitchen.stage() == :cooling
 
-  switches = kitchen.controller.tick(kitchen.vat.reading())
-  kitchen.vat.tick(switches)
+  switches = kitchen.tick()
   expect kitchen.stage() == :melting and not switches.cooler
   expect kitchen.controller.pid.mode == :manual and not kitchen.controller.is_stopped
 
@@ -992,9 +991,9 @@ test "chocolate that sets while cooling is melted and cooled again before it's c
 }
 
 test "a trial whose first reading is off still makes a good batch" {
-  var kitchen = Kitchen { controller: on_trial(), vat: Vat() }
+  var kitchen = Kitchen(on_trial())
   kitchen.misread(each(18.1, 19, 21, 21.9))
-  kitchen.expect_ready_and_steady()
+  kitchen.expect_good_batch()
   expect kitchen.controller.trial_status() == :succeeded
 }
 
@@ -1013,21 +1012,21 @@ data RestingVat {
 test "no one reading decides what a trial measures from" (resting: RestingVat, blip: Blip) {
   RestingVat { room, heater_rise, probe_lag_ticks, delay_ticks } = resting
   setup = VatSetup { start: room, room, heater_rise, probe_lag_ticks, delay_ticks }
-  var clean = Kitchen { controller: on_trial(), vat: Vat(setup) }
+  var clean = Kitchen(on_trial(), setup)
   clean.run(each(0..3))
   var misled = copy clean
   misled.misread(misled.vat.reading() + blip)
 
-  while clean.controller.trial_status() == :running { clean.tick() }
-  while misled.controller.trial_status() == :running { misled.tick() }
+  clean.finish_trial()
+  misled.finish_trial()
   expect misled.controller.trial_status() == :succeeded
-  expect_gains_near(misled.controller.pid.tuning, clean.controller.pid.tuning)
+  expect are_gains_near(misled.gains(), clean.gains())
 }
 
 test "every whole upper limit from 30% makes a good batch in the default vat" {
   tuning = Tuning { high: Percent(each(30..=100)) }
-  var kitchen = Kitchen { controller: Controller(tuning: tuning), vat: Vat() }
-  kitchen.expect_ready_and_steady()
+  var kitchen = Kitchen(Controller(tuning: tuning))
+  kitchen.expect_good_batch()
 }
 
 test "a capped heater makes a good batch after a trial, on a shared circuit, or with colder water" {
@@ -1039,8 +1038,8 @@ test "a capped heater makes a good batch after a trial, on a shared circuit, or 
     (Controller(tuning: Tuning { high: 80 }), VatSetup { cold_water: 4 }),
   )
 
-  var kitchen = Kitchen { controller, vat: Vat(setup) }
-  kitchen.expect_ready_and_steady()
+  var kitchen = Kitchen(controller, setup)
+  kitchen.expect_good_batch()
 }
 
 type Cap = Percent where it >= 30
@@ -1052,7 +1051,7 @@ test "the cooler never loses a batch by overpowering the heater" (
 ) {
   circuit = each<SharedCircuit?>(none, SharedCircuit { pause_ticks: 0 })
   controller = Controller(tuning: Tuning { high }, shared_circuit: circuit)
-  var kitchen = Kitchen { controller, vat: Vat(VatSetup { cold_water }) }, ticks = 0
+  var kitchen = Kitchen(controller, VatSetup { cold_water }), ticks = 0
   while kitchen.stage() != :holding {
     was_cooling = kitchen.stage() == :cooling
     kitchen.tick()
@@ -1112,7 +1111,7 @@ test "a wild reading doesn't put off the cooler's rest, but starting the batch a
 
 test "with a lower limit above 0%, a trial fails when it runs out of heat, and keeps the gains" {
   heat_limit = each(30, 40)
-  var kitchen = Kitchen { controller: Controller(tuning: Tuning { low: 10 }), vat: Vat() }
+  var kitchen = Kitchen(Controller(tuning: Tuning { low: 10 }))
   kitchen.controller.start_trial(heat_limit: heat_limit)
   kitchen.run(heat_limit)
   expect kitchen.controller.trial_status() == :running
@@ -1125,19 +1124,19 @@ test "with a lower limit above 0%, a trial fails when it runs out of heat, and k
     == Tuning { proportional: 40, integral: 0.12, derivative: 2200, low: 10 }
 
   kitchen.controller.give_back()
-  kitchen.expect_ready_and_steady()
+  kitchen.expect_good_batch()
 }
 
 test "a trial succeeds with enough heat, or with a lower limit of 0%" {
   (low, heat_limit) = each<(Percent, TrialTicks)>((10, 300), (0, 30))
-  var kitchen = Kitchen { controller: Controller(tuning: Tuning { low }), vat: Vat() }
+  var kitchen = Kitchen(Controller(tuning: Tuning { low }))
   kitchen.controller.start_trial(heat_limit: heat_limit)
-  kitchen.expect_ready_and_steady()
+  kitchen.expect_good_batch()
   expect kitchen.controller.trial_status() == :succeeded
 }
 
 test "a trial in the default vat keeps its gains and its timing" {
-  var kitchen = Kitchen { controller: on_trial(), vat: Vat() }
+  var kitchen = Kitchen(on_trial())
   for tick in 1..=2071 {
     kitchen.tick()
     stage = if tick < 905 { Stage.melting } else if tick < 1788 { :cooling } else { :holding }

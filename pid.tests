@@ -3,6 +3,13 @@ const gentle = Tuning { handover_step: 1 }
 const coldest = Celsius.units(Int.min_value())
 const hottest = Celsius.units(Int.max_value())
 
+// Whether each gain is within 25% of the right one. The tests of trials share this.
+pub fn are_gains_near(found: Gains, right: Gains) -> Bool {
+  (found.proportional - right.proportional).abs() * 4 <= right.proportional
+    and (found.integral - right.integral).abs() * 4 <= right.integral
+    and (found.derivative - right.derivative).abs() * 4 <= right.derivative
+}
+
 test "the proportional term follows the error" {
   var pid = Pid(Tuning { ..no_gains, proportional: 10 })
   expect pid.tick(45, 42.5) == 25

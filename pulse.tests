@@ -1,3 +1,4 @@
+import ./pid { are_gains_near }
 import ./relay { Relay }
 import ./units { Celsius, Switches }
 import ./vat { Vat, VatSetup }
@@ -13,16 +14,6 @@ fn measure(setup: VatSetup, take pulse: Pulse, distort: fn(Int, Celsius) -> Cels
   }
 
   panic("the vat wasn't measured")
-}
-
-fn Gains.is_near(self, other: Gains, fraction: F64) -> Bool {
-  pairs = [
-    (@proportional, other.proportional),
-    (@integral, other.integral),
-    (@derivative, other.derivative),
-  ]
-
-  pairs.all(((mine, theirs)) => (F64(mine) - F64(theirs)).abs() <= fraction * F64(theirs))
 }
 
 test "a vat that loses nothing is measured to the tick" {
@@ -65,7 +56,7 @@ test "one blip of a degree and a half hardly changes the gains" {
     if tick == blip_at { reading + blip } else { reading }
   })
 
-  expect blipped.is_near(clean, 0.25)
+  expect are_gains_near(blipped, clean)
 }
 
 test "the pulse ends at the heat limit, and the vat is still measured" {
@@ -75,7 +66,8 @@ test "the pulse ends at the heat limit, and the vat is still measured" {
   }
 
   full = measure(VatSetup {}, Pulse(300, 100, 10), (_, reading) => reading)
-  expect measure(VatSetup {}, Pulse(35, 100, 10), (_, reading) => reading).is_near(full, 0.25)
+  short = measure(VatSetup {}, Pulse(35, 100, 10), (_, reading) => reading)
+  expect are_gains_near(short, full)
 }
 
 test "readings that jump and stick, or fall back, aren't a measurement" {
