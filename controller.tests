@@ -3,66 +3,8 @@ import tasks
 
 import ./pid { Gains, are_gains_near }
 import ./stages { Stage }
-import ./vat { Vat, VatSetup }
-
-type Kitchen { controller: Controller, vat: Vat }
-
-fn Kitchen.new(controller: Controller = Controller(), setup: VatSetup = VatSetup {}) -> Kitchen {
-  Kitchen { controller, vat: Vat(setup) }
-}
-
-fn Kitchen.tick(edit self) -> ignorable Switches { @misread(@vat.reading()) }
-
-// Runs a tick on which the controller gets this reading in place of the thermometer's.
-fn Kitchen.misread(edit self, reading: Celsius) -> ignorable Switches {
-  switches = @controller.tick(reading)
-  @vat.tick(switches)
-  switches
-}
-
-fn Kitchen.run(edit self, ticks: Int) {
-  for _ in 0..ticks { @tick() }
-}
-
-fn Kitchen.finish_trial(edit self) {
-  while @controller.trial_status() == :running { @tick() }
-}
-
-fn Kitchen.stage(self) -> Stage { @controller.progress.stage }
-
-fn Kitchen.gains(self) -> Gains {
-  Tuning { proportional, integral, derivative, .. } = @controller.pid.tuning
-  Gains { proportional, integral, derivative }
-}
-
-fn Kitchen.is_near(self, target: Celsius, margin: Celsius) -> Bool {
-  target - margin <= @vat.chocolate() <= target + margin
-}
-
-// Runs for this long, and expects each stage in turn to bring the chocolate's true temperature
-// close to its target. That's stricter about overshoot than expect_good_batch.
-fn Kitchen.expect_accurate_stages(edit self, ticks: Int) {
-  recipe = @controller.progress.recipe
-  var stages: List<Stage> = [:melting]
-  for _ in 0..ticks {
-    before = @stage()
-    @tick()
-    if @stage() != before {
-      expect @is_near(recipe.target(before), 0.5)
-      stages.push(@stage())
-    }
-
-    // It never overshoots a stage's target by more than a degree.
-    match @stage() {
-      :melting => expect @vat.chocolate() <= recipe.melt + 1
-      :cooling => expect @vat.chocolate() >= recipe.cool - 1
-      :holding => expect @vat.chocolate() <= recipe.hold + 1
-    }
-  }
-
-  expect stages == [:melting, :cooling, :holding]
-  expect @controller.progress.is_ready() and @is_near(recipe.hold, 0.1)
-}
+import ./tests/helpers { BatchTick, Kitchen, boosted, feed, on_trial, slow_vat }
+import ./vat { VatSetup }
 
 test "dark, milk and white chocolate are each tempered within an hour" {
   recipe = each(
@@ -127,16 +69,6 @@ test "chocolate that the operator overheats is tempered again" {
   expect kitchen.stage() == :melting
   kitchen.controller.give_back()
   kitchen.expect_accurate_stages(3600)
-}
-
-// A ready batch, just after the operator has had the heater for this long.
-fn boosted(ticks: Int, tuning: Tuning = Tuning {}, output: Percent = 100) -> Kitchen {
-  var kitchen = Kitchen(Controller(tuning: tuning))
-  kitchen.run(3600)
-  kitchen.controller.take_over(output) catch e { panic("{e}") }
-  kitchen.run(ticks)
-  kitchen.controller.give_back()
-  kitchen
 }
 
 test "a ready batch survives the ramp down from 20 seconds at full power" {
@@ -215,10 +147,6 @@ test "the heater gets a whole cycle's worth of a ramp at once" {
   }
 }
 
-fn Controller.feed(edit self, reading: Celsius, ticks: Int) {
-  for _ in 0..ticks { _ = @tick(reading) }
-}
-
 test "a thermometer that sticks just below the target doesn't burn a ready batch" {
   var kitchen = Kitchen()
   kitchen.run(3600)
@@ -231,7 +159,6 @@ test "a thermometer that sticks just below the target doesn't burn a ready batch
   }
 }
 
-type BatchTick = Int where 0 <= it <= 3600
 type StuckReading = Celsius where 15 <= it < 45
 
 test "a thermometer that sticks below the target never keeps a batch going" (
@@ -256,12 +183,12 @@ test "a thermometer that sticks below the target never keeps a batch going" (
 
 test "the 300th stuck reading stops the controller, until control is given back" {
   var controller = Controller()
-  controller.feed(20, 299)
+  feed(edit controller, 20, 299)
   expect not controller.is_stopped and controller.pid.output == 100
-  controller.feed(20, 1)
+  feed(edit controller, 20, 1)
   expect controller.is_stopped and controller.pid.mode == :manual and controller.pid.output == 0
 
-  controller.feed(45, 500)
+  feed(edit controller, 45, 500)
   expect controller.is_stopped and controller.pid.output == 0
   expect controller.progress.stage == :melting
   controller.take_over(30)
@@ -269,28 +196,28 @@ test "the 300th stuck reading stops the controller, until control is given back"
 
   controller.give_back()
   expect not controller.is_stopped
-  controller.feed(45, 1)
+  feed(edit controller, 45, 1)
   expect controller.pid.output == 30
-  controller.feed(45, 118)
+  feed(edit controller, 45, 118)
   expect controller.progress.stage == :melting
-  controller.feed(45, 1)
+  feed(edit controller, 45, 1)
   expect controller.progress.stage == :cooling
 }
 
 test "the smallest rise restarts the run toward a stop" {
   var controller = Controller()
-  controller.feed(20, 299)
-  controller.feed(20.001, 300)
+  feed(edit controller, 20, 299)
+  feed(edit controller, 20.001, 300)
   expect not controller.is_stopped
-  controller.feed(20.001, 1)
+  feed(edit controller, 20.001, 1)
   expect controller.is_stopped
 }
 
 test "readings above the target, or under manual control, never stop it" {
   var too_warm = Controller(), by_hand = Controller()
-  too_warm.feed(46, 1000)
+  feed(edit too_warm, 46, 1000)
   by_hand.take_over(100)
-  by_hand.feed(20, 1000)
+  feed(edit by_hand, 20, 1000)
   expect not too_warm.is_stopped and not by_hand.is_stopped
 }
 
@@ -307,8 +234,8 @@ test "a stop lets the heater finish its cycle, and then holds it at the lower li
 
 test "a stop turns the cooler off and abandons the batch, on the same tick" {
   var controller = Controller()
-  controller.feed(45, 120)
-  controller.feed(26, 298)
+  feed(edit controller, 45, 120)
+  feed(edit controller, 26, 298)
   expect controller.tick(26).cooler and controller.progress.stage == :cooling
   expect not controller.tick(26).cooler
   expect controller.is_stopped and controller.progress == Progress()
@@ -317,57 +244,57 @@ test "a stop turns the cooler off and abandons the batch, on the same tick" {
 test "the run can be any length from 1, and a reading at the target doesn't count" {
   stop_ticks = each(1, 2, 1000)
   var stuck = Controller(stop_ticks: stop_ticks), at_target = Controller(stop_ticks: stop_ticks)
-  stuck.feed(44, stop_ticks - 1)
+  feed(edit stuck, 44, stop_ticks - 1)
   expect not stuck.is_stopped
-  stuck.feed(44, 1)
+  feed(edit stuck, 44, 1)
   expect stuck.is_stopped
 
-  at_target.feed(45, 120)
+  feed(edit at_target, 45, 120)
   expect not at_target.is_stopped
 }
 
 test "a change of stage doesn't restart the run toward a stop" {
   var controller = Controller()
-  controller.feed(44.9, 120)
-  controller.feed(26.9, 120)
-  controller.feed(26.8, 59)
+  feed(edit controller, 44.9, 120)
+  feed(edit controller, 26.9, 120)
+  feed(edit controller, 26.8, 59)
   expect controller.progress.stage == :holding and not controller.is_stopped
-  controller.feed(26.8, 1)
+  feed(edit controller, 26.8, 1)
   expect controller.is_stopped
 }
 
 test "a reading that stops the controller doesn't also finish its stage" {
   var melting = Controller(stop_ticks: 120), cooling = Controller(stop_ticks: 120)
-  melting.feed(44.9, 119)
+  feed(edit melting, 44.9, 119)
   expect not melting.tick(44.9).cooler
   expect melting.is_stopped and melting.progress == Progress()
 
-  cooling.feed(45, 120)
-  cooling.feed(26.9, 120)
+  feed(edit cooling, 45, 120)
+  feed(edit cooling, 26.9, 120)
   expect cooling.is_stopped and cooling.progress == Progress()
 }
 
 test "a thermometer that's still stuck stops it again, a full run after the ramp ends" {
   var controller = Controller(tuning: Tuning { handover_step: 0.25 })
-  controller.feed(20, 300)
+  feed(edit controller, 20, 300)
   controller.give_back()
-  controller.feed(20, 400)
+  feed(edit controller, 20, 400)
   expect controller.pid.mode == :catching_up
-  controller.feed(20, 1)
+  feed(edit controller, 20, 1)
   expect controller.pid.mode == :automatic
 
-  controller.feed(20, 299)
+  feed(edit controller, 20, 299)
   expect not controller.is_stopped
-  controller.feed(20, 1)
+  feed(edit controller, 20, 1)
   expect controller.is_stopped
 }
 
 test "a call that changes nothing doesn't put off a stop, or end one" {
   var controller = Controller(tuning: Tuning { high: 80 })
-  controller.feed(20, 299)
+  feed(edit controller, 20, 299)
   controller.give_back()
   expect controller.take_over(90) fails OutsideLimits { .. }
-  controller.feed(20, 1)
+  feed(edit controller, 20, 1)
   expect controller.take_over(90) fails OutsideLimits { .. }
   expect controller.is_stopped and controller.pid.output == 0
 }
@@ -416,15 +343,15 @@ test "chocolate that has set is melted and cooled again before it's called ready
 test "a dwell of readings below 24.5 starts the batch again, whoever has the heater" {
   var controller = Controller()
   if each(false, true) { controller.take_over(60) }
-  controller.feed(45, 120)
-  controller.feed(27, 120)
+  feed(edit controller, 45, 120)
+  feed(edit controller, 27, 120)
   expect controller.progress.stage == :holding
 
-  controller.feed(24.499, 119)
-  controller.feed(24.5, 1)
-  controller.feed(24.499, 119)
+  feed(edit controller, 24.499, 119)
+  feed(edit controller, 24.5, 1)
+  feed(edit controller, 24.499, 119)
   expect controller.progress.stage == :holding
-  controller.feed(24.499, 1)
+  feed(edit controller, 24.499, 1)
   expect controller.progress.stage == :melting and not controller.is_stopped
 }
 
@@ -460,26 +387,26 @@ test "each stage takes exactly its readings, whatever the operator does" {
 fn nearly_cooled() -> Controller {
   tuning = Tuning { proportional: 0, integral: 0, derivative: 0, low: 10, handover_step: 100 }
   var controller = Controller(tuning: tuning)
-  controller.feed(45, 120)
+  feed(edit controller, 45, 120)
   controller.take_over(30)
   controller.give_back()
-  controller.feed(27, 119)
+  feed(edit controller, 27, 119)
   controller
 }
 
 test "the integral goes back to the lower limit as cooling ends" {
   var controller = nearly_cooled()
   expect controller.pid.output == 30
-  controller.feed(27, 1)
+  feed(edit controller, 27, 1)
   expect controller.progress.stage == :holding and controller.pid.output == 10
 }
 
 test "it does so even if the operator is holding the output at its lower limit" {
   var controller = nearly_cooled()
   controller.take_over(10)
-  controller.feed(27, 1)
+  feed(edit controller, 27, 1)
   controller.give_back()
-  controller.feed(27, 2)
+  feed(edit controller, 27, 2)
   expect controller.pid.mode == :automatic and controller.pid.output == 10
 }
 
@@ -500,23 +427,17 @@ test "the defaults are the ones that the README gives" {
   expect controller.pid.output == 0 and controller.watchdog.stop_ticks == 300
 }
 
-fn on_trial(tuning: Tuning = Tuning {}, cycle_ticks: CycleTicks = 10) -> Controller {
-  var controller = Controller(tuning: tuning, cycle_ticks: cycle_ticks)
-  controller.start_trial() catch e { panic("{e}") }
-  controller
-}
-
 test "a trial's readings count toward a stop, and giving control back doesn't resume it" {
   var controller = on_trial()
-  controller.feed(20, 299)
+  feed(edit controller, 20, 299)
   expect controller.trial_status() == :running and not controller.is_stopped
-  controller.feed(20, 1)
+  feed(edit controller, 20, 1)
   expect controller.trial_status() == :failed(:stopped) and controller.is_stopped
   expect controller.pid.mode == :manual and controller.pid.output == 0
 
   controller.give_back()
   expect not controller.is_stopped
-  controller.feed(20, 3)
+  feed(edit controller, 20, 3)
   expect controller.pid.output == 10 and controller.trial_status() == :failed(:stopped)
   expect controller.pid.tuning == Tuning { proportional: 40, integral: 0.12, derivative: 2200 }
 }
@@ -568,47 +489,47 @@ test "a trial whose first reading is too warm never heats" {
 
 test "none of a trial's readings counts toward melting, even the one that ends it" {
   var controller = on_trial()
-  for degrees in 30..=44 by 2 { controller.feed(Celsius.units(degrees * 1000), 1) }
-  if each(false, true) { controller.feed(44.5, 1) }
+  for degrees in 30..=44 by 2 { feed(edit controller, Celsius.units(degrees * 1000), 1) }
+  if each(false, true) { feed(edit controller, 44.5, 1) }
   expect controller.trial_status() == :running
 
-  controller.feed(45, 1)
+  feed(edit controller, 45, 1)
   expect controller.trial_status() == :failed(:too_warm)
-  controller.feed(45, 119)
+  feed(edit controller, 45, 119)
   expect controller.progress.stage == :melting
-  controller.feed(45, 1)
+  feed(edit controller, 45, 1)
   expect controller.progress.stage == :cooling
 }
 
 test "a jump of over two degrees fails a trial" {
   var controller = on_trial()
-  controller.feed(20, 1)
-  controller.feed(22, 1)
+  feed(edit controller, 20, 1)
+  feed(edit controller, 22, 1)
   expect controller.trial_status() == :running
-  controller.feed(19.999, 1)
+  feed(edit controller, 19.999, 1)
   expect controller.trial_status() == :failed(:unsteady) and controller.pid.output == 0
 }
 
 test "the wildest readings only fail a trial" {
   var hottest = on_trial(), coldest = on_trial()
-  hottest.feed(20, 1)
-  hottest.feed(Celsius.units(Int.max_value()), 1)
-  coldest.feed(20, 1)
-  coldest.feed(Celsius.units(Int.min_value()), 1)
+  feed(edit hottest, 20, 1)
+  feed(edit hottest, Celsius.units(Int.max_value()), 1)
+  feed(edit coldest, 20, 1)
+  feed(edit coldest, Celsius.units(Int.min_value()), 1)
   expect hottest.trial_status() == :failed(:too_warm)
   expect coldest.trial_status() == :failed(:unsteady)
 }
 
 test "only a setting that's accepted interrupts a trial" {
   var controller = on_trial(Tuning { high: 80 })
-  controller.feed(20, each(0, 10))
+  feed(edit controller, 20, each(0, 10))
   expect controller.take_over(90) fails OutsideLimits { .. }
   controller.give_back()
   expect controller.trial_status() == :running
 
   controller.take_over(30)
   expect controller.trial_status() == :failed(:interrupted) and not controller.is_stopped
-  controller.feed(20, 1)
+  feed(edit controller, 20, 1)
   expect controller.pid.output == 30
   expect controller.start_trial() fails :already_asked
 }
@@ -616,7 +537,7 @@ test "only a setting that's accepted interrupts a trial" {
 test "a trial is refused after another, a reading or a take-over, or if the limits are equal" {
   var running = on_trial(), has_read = Controller(), taken_over = Controller()
   var pinned = Controller(tuning: Tuning { low: 40, high: 40 })
-  has_read.feed(20, 1)
+  feed(edit has_read, 20, 1)
   taken_over.take_over(0)
   if each(false, true) { taken_over.give_back() }
 
@@ -644,25 +565,6 @@ test "after a success, control is automatic, with the new gains and the integral
   kitchen.controller.take_over(50)
   expect kitchen.controller.trial_status() == :succeeded
 }
-
-// Runs a batch of dark chocolate, and expects it to be good, as README.md defines that.
-fn Kitchen.expect_good_batch(edit self) {
-  var ticks = 0, ticks_left = 1800, has_been_ready = false
-  while ticks_left > 0 {
-    was_holding = @stage() == :holding
-    @tick()
-    ticks += 1
-    if has_been_ready { ticks_left -= 1 }
-    if @controller.progress.is_ready() { has_been_ready = true }
-
-    expect @vat.chocolate() <= 50 and not @controller.is_stopped
-    expect @stage() == :holding or not was_holding
-    expect if has_been_ready { @is_near(31.5, 1) } else { ticks < 7200 }
-    expect @controller.pid.output <= @controller.pid.tuning.high
-  }
-}
-
-const slow_vat = VatSetup { probe_lag_ticks: 60, delay_ticks: 63 }
 
 test "the gains from a trial make a good batch in a slow vat, and another with no trial" {
   var first = Kitchen(on_trial(), slow_vat)
@@ -725,9 +627,9 @@ fn mark(switches: Switches) -> Str {
   }
 }
 
-fn Controller.draw(edit self, readings: [Celsius]) -> Text {
+fn draw(edit controller: Controller, readings: [Celsius]) -> Text {
   var drawing = ""
-  for reading in readings { drawing.add(mark(@tick(reading))) }
+  for reading in readings { drawing.add(mark(controller.tick(reading))) }
   drawing
 }
 
@@ -736,33 +638,33 @@ const hasty = Recipe { dwell_ticks: 1 }
 test "on a shared circuit, the cooler waits for heat that came before cooling began" {
   var controller = sharing(2, hasty)
   controller.take_over(30)
-  expect controller.draw([40, 40, 40, 45]) == "###." and controller.progress.stage == :cooling
-  expect controller.draw([45]) == "." and controller.progress.stage == :cooling
-  expect controller.draw(List.filled(15, 45)) == "ccc..###..ccc.."
+  expect draw(edit controller, [40, 40, 40, 45]) == "###." and controller.progress.stage == :cooling
+  expect draw(edit controller, [45]) == "." and controller.progress.stage == :cooling
+  expect draw(edit controller, List.filled(15, 45)) == "ccc..###..ccc.."
 }
 
 test "it waits for a trial's heat too" {
   var controller = sharing(2, hasty)
   controller.start_trial()
-  expect controller.draw(List.filled(9, 20) + [45]) == "##########"
-  expect controller.draw([45]) == "." and controller.progress.stage == :cooling
-  expect controller.draw([45, 45]) == ".c"
+  expect draw(edit controller, List.filled(9, 20) + [45]) == "##########"
+  expect draw(edit controller, [45]) == "." and controller.progress.stage == :cooling
+  expect draw(edit controller, [45, 45]) == ".c"
 }
 
 test "on a shared circuit, the heater keeps its cycles when cooling ends" {
   var controller = sharing(2, hasty)
   controller.take_over(0)
-  expect controller.draw([45, 40, 35, 30]) == "cccc"
-  expect controller.draw([27]) == "." and controller.progress.stage == :holding
+  expect draw(edit controller, [45, 40, 35, 30]) == "cccc"
+  expect draw(edit controller, [27]) == "." and controller.progress.stage == :holding
   controller.take_over(100)
-  expect controller.draw(List.filled(15, 31.5)) == ".....##########"
+  expect draw(edit controller, List.filled(15, 31.5)) == ".....##########"
 }
 
 test "full power that's set at the last moment of a cooling cycle is all delivered" {
   var controller = sharing(2, hasty)
-  expect controller.draw(List.filled(10, 45)) == "cccccccc.."
+  expect draw(edit controller, List.filled(10, 45)) == "cccccccc.."
   controller.take_over(100)
-  expect controller.draw(List.filled(10, 45)) == "##########"
+  expect draw(edit controller, List.filled(10, 45)) == "##########"
 }
 
 test "a pause has to be 0 or more, and shorter than a cycle" {
@@ -962,8 +864,8 @@ test "on a steep climb, a wild reading as a cycle starts is worth two ticks of h
 
 test "a change that lasts is acted on by its second reading" {
   var controller = Controller()
-  controller.feed(45, 2)
-  controller.feed(30, 2)
+  feed(edit controller, 45, 2)
+  feed(edit controller, 30, 2)
   expect controller.pid.output == 100
 }
 
@@ -1067,16 +969,16 @@ test "the cooler never loses a batch by overpowering the heater" (
 fn cooling_at_cap(stop_ticks: StopTicks = 300) -> Controller {
   var controller = Controller(tuning: Tuning { high: 40 }, stop_ticks: stop_ticks)
   controller.take_over(40) catch e { panic("{e}") }
-  controller.feed(45, 120)
-  controller.feed(27, 2)
+  feed(edit controller, 45, 120)
+  feed(edit controller, 27, 2)
   controller
 }
 
 test "the cooler first rests after a dwell below its target, or half a stop's run if that's less" {
   (stop_ticks, patience) = each((300, 120), (100, 50))
   var controller = cooling_at_cap(stop_ticks)
-  controller.feed(26, patience - 1)
-  controller.feed(27, 1)
+  feed(edit controller, 26, patience - 1)
+  feed(edit controller, 27, 1)
   for _ in 1..patience { expect controller.tick(26).cooler }
   expect not controller.tick(26).cooler and controller.progress.stage == :cooling
 }
@@ -1089,7 +991,7 @@ test "it rests sooner once the temperature is over halfway through the cold marg
 
 test "from then on, it rests on each reading below the target with the output at its limit" {
   var controller = cooling_at_cap()
-  controller.feed(26, 120)
+  feed(edit controller, 26, 120)
   expect controller.tick(27).cooler
   expect not controller.tick(26.999).cooler
   expect controller.tick(85).cooler
@@ -1100,12 +1002,12 @@ test "from then on, it rests on each reading below the target with the output at
 
 test "a wild reading doesn't put off the cooler's rest, but starting the batch again does" {
   var controller = cooling_at_cap()
-  controller.feed(26, 118)
-  controller.feed(85, 1)
+  feed(edit controller, 26, 118)
+  feed(edit controller, 85, 1)
   expect not controller.tick(26).cooler
 
-  controller.feed(24, 120)
-  controller.feed(45, 120)
+  feed(edit controller, 24, 120)
+  feed(edit controller, 45, 120)
   for _ in 0..119 { expect controller.tick(26).cooler }
 }
 
@@ -1165,7 +1067,7 @@ test "a wild reading restarts the run toward a stop if it's high, and adds to it
   (wild, stops_at) = each<(Celsius, Int)>((85, 600), (-127, 300))
   var controller = Controller()
   for tick in 1..=stops_at {
-    controller.feed(if tick == 300 { wild } else { 20 }, 1)
+    feed(edit controller, if tick == 300 { wild } else { 20 }, 1)
     expect controller.is_stopped == (tick == stops_at)
   }
 }
@@ -1181,7 +1083,7 @@ test "a wild first reading is taken as true, and costs a cycle of heat" {
 test "a lone wild reading starts a ready batch again, if one warm reading spoils it" {
   var controller = Controller(Recipe { dwell_ticks: 1, spoil_ticks: 1 })
   for reading in [Celsius(45), 27, 31.5, 31.5, 85] {
-    controller.feed(reading, 1)
+    feed(edit controller, reading, 1)
     expect controller.progress.is_ready() == (reading == 31.5)
   }
 
@@ -1191,11 +1093,11 @@ test "a lone wild reading starts a ready batch again, if one warm reading spoils
 test "the integral goes back to the lower limit if the chocolate sets while cooling" {
   tuning = Tuning { proportional: 0, integral: 0, derivative: 0, low: 10, handover_step: 100 }
   var controller = Controller(Recipe { dwell_ticks: 3 }, tuning)
-  controller.feed(45, 3)
+  feed(edit controller, 45, 3)
   controller.take_over(30)
   controller.give_back()
   for reading in [Celsius(26), 26, 24, 24] {
-    controller.feed(reading, 1)
+    feed(edit controller, reading, 1)
     expect controller.progress.stage == :cooling and controller.pid.output == 30
   }
 
@@ -1208,9 +1110,9 @@ test "the cooler rests on a shared circuit too, and comes back once the vat is w
   recipe = Recipe { dwell_ticks: 3 }
   var controller = Controller(recipe, Tuning { high: 40 }, shared_circuit: circuit)
   controller.take_over(40)
-  expect controller.draw([45, 45, 45] + List.filled(7, 28)) == "####..cc.."
-  expect controller.draw(List.filled(10, 26)) == "####......"
-  expect controller.draw(List.filled(10, 28)) == "####..cc.."
+  expect draw(edit controller, [45, 45, 45] + List.filled(7, 28)) == "####..cc.."
+  expect draw(edit controller, List.filled(10, 26)) == "####......"
+  expect draw(edit controller, List.filled(10, 28)) == "####..cc.."
 }
 
 test "a trial that's refused for several reasons gives the first" {
@@ -1218,6 +1120,6 @@ test "a trial that's refused for several reasons gives the first" {
   expect controller.start_trial() fails :equal_limits
   controller.take_over(40)
   expect controller.start_trial() fails :taken_over
-  controller.feed(20, 1)
+  feed(edit controller, 20, 1)
   expect controller.start_trial() fails :already_read
 }
