@@ -1,14 +1,14 @@
 // Joins the watchdog, any trial, the stages, the spike filter, the PID controller, the heater's
-// relay and any interlock: a reading goes in, and the settings of both relays come out.
+// relay, the cooler and any interlock: a reading goes in, and the settings of both relays come out.
 
 import ./circuit { Interlock, SharedCircuit }
+import ./cooler { Cooler }
 import ./pid { OutsideLimits, Pid, Tuning }
 import ./pulse { Pulse, TrialTicks }
 import ./relay { CycleTicks, Relay }
 import ./spikes { SpikeFilter }
 import ./stages { Progress, Recipe }
 import ./trial { Trial, TrialStatus }
-import ./undershoot { Undershoot }
 import ./units { Celsius, Percent, Switches }
 import ./watchdog { StopTicks, Watchdog }
 
@@ -18,7 +18,7 @@ pub type Controller {
   pub readonly heater: Relay,
   pub readonly watchdog: Watchdog,
   internal readonly spikes: SpikeFilter = SpikeFilter(),
-  internal readonly undershoot: Undershoot,
+  internal readonly cooler: Cooler,
   internal readonly trial: Trial? = none,
   internal readonly interlock: Interlock?,  // on a shared circuit
 
@@ -67,7 +67,7 @@ pub fn Controller.new(
   claim result.pid == Pid(tuning) and result.heater == Relay(cycle_ticks)
   claim result.watchdog == Watchdog(stop_ticks) and not result.is_stopped
   claim result.trial is none and result.spikes == SpikeFilter()
-  claim result.undershoot == Undershoot(min(recipe.dwell_ticks, stop_ticks / 2))
+  claim result.cooler == Cooler(recipe, stop_ticks)
   claim if shared_circuit is some(circuit) {
     result.interlock == Interlock(circuit)
   } else {
@@ -79,10 +79,8 @@ pub fn Controller.new(
     pid: Pid(tuning),
     heater: Relay(cycle_ticks),
     watchdog: Watchdog(stop_ticks),
+    cooler: Cooler(recipe, stop_ticks),
     interlock: shared_circuit.map(circuit => Interlock(circuit)),
-
-    // The cooler's rest has to show in the readings before their fall stops the controller.
-    undershoot: Undershoot(min(recipe.dwell_ticks, stop_ticks / 2)),
   }
 }
 
@@ -108,7 +106,7 @@ pub fn Controller.start_trial(
 
   claim @progress == old @progress and @pid == old @pid and @heater == old @heater
   claim @watchdog == old @watchdog and @is_stopped == old @is_stopped
-  claim @interlock == old @interlock and @spikes == old @spikes and @undershoot == old @undershoot
+  claim @interlock == old @interlock and @spikes == old @spikes and @cooler == old @cooler
 
   if @trial is not none { fail :already_asked }
   if @watchdog.last_reading is not none { fail :already_read }
@@ -172,9 +170,9 @@ pub fn Controller.tick(edit self, reading: Celsius) -> Switches {
   claim @heater.follows(old @heater, @pid.output, result.heater)
 
   claim if (old self).is_on_trial() {
-    @undershoot == old @undershoot
+    @cooler == old @cooler
   } else {
-    @undershoot.follows(old @undershoot, @progress, (old @spikes).trusted(reading))
+    @cooler.follows(old @cooler, @progress, (old @spikes).trusted(reading))
   }
 
   // The cooler is on whenever it's wanted, except where a shared circuit has no room for it.
@@ -219,13 +217,8 @@ pub fn Controller.tick(edit self, reading: Celsius) -> Switches {
   // The heat that balanced the cooler would overshoot the holding temperature by over a degree.
   if was_cooling and not is_cooling { @pid.clear_integral() }
   demand = @pid.tick(@progress.target(), trusted)
-
-  // The cooler runs through the stage, and the heater trims against it. Switching it by the
-  // reading would set two loops against each other, both with a late thermometer. So it rests only
-  // once the heater has proved too weak, and only while that has no more to give.
-  has_undershot = @undershoot.tick(@progress, trusted)
-  is_resting = has_undershot and reading < @progress.recipe.cool and demand == @pid.tuning.high
-  @switch_relays(demand, wants_cooler: is_cooling and not is_resting)
+  wants_cooler = @cooler.tick(@progress, reading, trusted, demand == @pid.tuning.high)
+  @switch_relays(demand, wants_cooler)
 }
 
 fn Controller.switch_relays(edit self, demand: Percent, wants_cooler: Bool) -> Switches {
@@ -250,7 +243,7 @@ pub fn Controller.take_over(edit self, output: Percent) fails OutsideLimits {
   claim if succeeds { @pid.is_taken_over(old @pid, output) } else { @pid == old @pid }
   claim @progress == old @progress and @heater == old @heater and @interlock == old @interlock
   claim @watchdog == old @watchdog and @is_stopped == old @is_stopped
-  claim @spikes == old @spikes and @undershoot == old @undershoot
+  claim @spikes == old @spikes and @cooler == old @cooler
   claim @trial
     == if succeeds and old @trial is some(trial) { trial.interrupted() } else { old @trial }
 
@@ -263,7 +256,7 @@ pub fn Controller.give_back(edit self) {
   claim @pid.is_given_back(old @pid)
   claim @progress == old @progress and @heater == old @heater and @interlock == old @interlock
   claim @watchdog == old @watchdog and @trial == old @trial and not @is_stopped
-  claim @spikes == old @spikes and @undershoot == old @undershoot
+  claim @spikes == old @spikes and @cooler == old @cooler
 
   @is_stopped = false
   @pid.give_back()
@@ -289,13 +282,8 @@ spec fn Controller.follows_trial(self, before: Controller, reading: Celsius) -> 
   }
 }
 
-// The cooler is wanted while cooling, unless an undershoot was serious, this reading is below the
-// cooling temperature, and the output is at its upper limit.
 spec fn Controller.wants_cooler(self, reading: Celsius) -> Bool {
-  @progress.stage == :cooling
-    and (@undershoot.ticks_left > 0
-      or reading >= @progress.recipe.cool
-      or @pid.output < @pid.tuning.high)
+  @cooler.is_wanted(@progress, reading, @pid.output == @pid.tuning.high)
 }
 
 spec fn Controller.ended_cooling(self, before: Controller) -> Bool {

@@ -394,7 +394,7 @@ fn are_in_step(one: Controller, other: Controller) -> Bool {
     and one.heater == other.heater
     and one.watchdog == other.watchdog
     and one.spikes == other.spikes
-    and one.undershoot == other.undershoot
+    and one.cooler == other.cooler
     and one.trial == other.trial
     and one.is_stopped == other.is_stopped
 }
