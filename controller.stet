@@ -204,7 +204,7 @@ pub fn Controller.tick(edit self, reading: Celsius) -> Switches {
     step = trial.tick(reading, @progress.recipe.melt, is_stuck)
     @pid.tick_at(if step == :heat { @pid.tuning.high } else { @pid.tuning.low }, trusted)
     if step is :adopt(gains) { @pid.set_gains(gains) }
-    if trial.status is :failed(_) { @pid.take_over_at_low() }
+    if step == :give_up { @pid.take_over_at_low() }
     if is_stuck { @stop() }
     return @switch_relays(@pid.output, wants_cooler: false)
   }

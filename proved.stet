@@ -2,13 +2,13 @@
 
 must not panic
 
+import ./baseline { Baseline, middle }
 import ./circuit { SharedCircuit }
 import ./controller { Controller }
 import ./pid { Mode, OutsideLimits, Tuning }
 import ./pulse { TrialTicks }
 import ./relay { CycleTicks, Relay, is_within_a_tick }
 import ./stages { Progress, Recipe, Stage }
-import ./trial { middle }
 import ./units { Celsius, Percent, Switches }
 import ./watchdog { StopTicks }
 
@@ -251,11 +251,13 @@ pub fn run_trial(
       and trial.pulse.readings == done
       and ticks_heated == trial.pulse.ticks_heated
       and (if done == 0 {
-        trial.first_reading is none
+        trial.last_reading is none
       } else {
-        trial.first_reading == events[0].reading and trial.last_reading == events[done - 1].reading
+        trial.last_reading == events[done - 1].reading
       })
-      and (if done < 3 { trial.baseline is none } else { trial.baseline == baseline(events) })
+      and trial.pulse.baseline == baseline_so_far(events, done)
+      and trial.pulse.last_rise
+        == (if done < 3 { 0 } else { events[done - 1].reading.units - baseline_of(events).units })
       and (not trial.pulse.has_risen() or has_risen(events, done))
       and trial.has_other_heat == (tuning.low > 0)
 
@@ -281,18 +283,30 @@ pub fn run_trial(
 
 // Whether a reading before `end` is a degree or more above the baseline.
 spec fn has_risen(events: [Event], end: Int) -> Bool {
-  3 <= end <= events.size and any at in 0..end { events[at].reading >= baseline(events) + 1 }
+  3 <= end <= events.size and any at in 0..end { events[at].reading >= baseline_of(events) + 1 }
 }
 
 // Whether this reading and the one before it are both a degree or more above the baseline.
 spec fn is_clear_rise(events: [Event], at: Int) -> Bool {
-  2 <= at < events.size and min(events[at - 1].reading, events[at].reading) >= baseline(events) + 1
+  2 <= at < events.size
+    and min(events[at - 1].reading, events[at].reading) >= baseline_of(events) + 1
 }
 
-spec fn baseline(events: [Event]) -> Celsius {
+spec fn baseline_of(events: [Event]) -> Celsius {
   require events.size >= 3
 
   middle(events[0].reading, events[1].reading, events[2].reading)
+}
+
+spec fn baseline_so_far(events: [Event], done: Int) -> Baseline {
+  require 0 <= done <= events.size
+
+  match done {
+    0 => :no_readings
+    1 => :one_reading(events[0].reading)
+    2 => :two_readings(events[0].reading, events[1].reading)
+    else => :known(baseline_of(events))
+  }
 }
 
 // Everything else that a program can choose before the first reading.

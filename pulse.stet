@@ -4,13 +4,14 @@
 // a degree takes, and how late that shows. The pulse lasts until the readings begin to rise. They
 // then level off, and how far and how soon they rose gives both numbers.
 
+import ./baseline { Baseline }
 import ./pid { Gain, Gains, max_gain }
 import ./relay { CycleTicks }
-import ./units { Percent }
+import ./units { Celsius, Percent }
 
 pub type TrialTicks = Int where it >= 1
 
-// A reading less the vat's starting temperature, in thousandths of a degree.
+// A reading less the baseline, in thousandths of a degree.
 pub type Rise = i128 where -rise_bound < it < rise_bound
 
 const rise_bound: i128 = 1 << 64
@@ -19,8 +20,12 @@ const rise_bound: i128 = 1 << 64
 // thermometer has another 17 degrees on the way by then.
 const clear_rise = 1000
 
-// What to do on this tick. Except for `heat`, the output is at its lower limit.
-pub type Step = heat | wait | adopt(Gains)
+// How the measurement is going. Only `heating` asks for more than the lower limit.
+pub type Phase =
+  | heating
+  | out_of_heat  // The heat limit is used up, and the readings haven't clearly risen.
+  | watching     // They have risen, but haven't leveled off in a way that gives gains.
+  | measured(Gains)
 
 pub type Pulse {
   pub readonly heat_limit: TrialTicks,
@@ -28,6 +33,7 @@ pub type Pulse {
   cycle_ticks: CycleTicks,
   pub readonly readings: Int where it >= 0 = 0,
   pub readonly ticks_heated: Int where it >= 0 = 0,
+  pub readonly baseline: Baseline = :no_readings,
   pub readonly last_rise: Rise = 0,
   total_rise: i128 = 0,
   coast: Coast? = none,  // from when the readings have clearly risen
@@ -38,7 +44,7 @@ pub type Pulse {
 pub fn Pulse.new(heat_limit: TrialTicks, power: Percent, cycle_ticks: CycleTicks) -> Pulse {
   claim result.heat_limit == heat_limit
   claim result.readings == 0 and result.ticks_heated == 0 and result.last_rise == 0
-  claim not result.has_risen()
+  claim result.baseline == :no_readings and not result.has_risen()
 
   Pulse { heat_limit, power, cycle_ticks }
 }
@@ -47,20 +53,18 @@ pub fn Pulse.new(heat_limit: TrialTicks, power: Percent, cycle_ticks: CycleTicks
 pub fn Pulse.has_risen(self) -> Bool { @coast is not none }
 
 // The first call has to come as one of the relay's cycles starts.
-pub fn Pulse.tick(edit self, rise: Rise) -> Step {
+pub fn Pulse.tick(edit self, reading: Celsius) -> Phase {
   proved require @readings < Int.max_value()
 
-  claim @heat_limit == old @heat_limit and @readings == old @readings + 1
-  claim @ticks_heated == old @ticks_heated + if result == :heat { 1 } else { 0 }
-
-  // Until two readings in a row are a degree above the start, it heats if it may, and has no gains.
-  claim @last_rise == rise
-  claim @has_risen() == ((old self).has_risen() or (rise >= 1000 and old @last_rise >= 1000))
-  claim (result == :heat) == (not @has_risen() and old @ticks_heated < @heat_limit)
-  claim if result is :adopt(_) { @has_risen() }
-
+  claim @follows(old self, reading)
+  claim (result == :heating) == @has_just_heated(old self)
+  claim (result is :watching | :measured(_)) == @has_risen()
   claim never allocates
   claim terminates
+
+  // Until the baseline is known, no reading counts as a rise.
+  start = @baseline.tick(reading) else reading
+  rise: Rise = i128(reading.units) - start.units
 
   // It takes two readings in a row, so that one blip doesn't cut the pulse short.
   is_clear = min(rise, @last_rise) >= clear_rise
@@ -69,19 +73,19 @@ pub fn Pulse.tick(edit self, rise: Rise) -> Step {
   @total_rise += rise
 
   if edit @coast is some(coast) {
-    level = coast.tick(rise) else return :wait
-    return :adopt(@gains(level) else return :wait)
+    level = coast.tick(rise) else return :watching
+    return :measured(@gains(level) else return :watching)
   }
 
   if is_clear {
     // The slower the vat, the longer that took, and the longer it has to be watched.
     @coast = Coast { window_ticks: @readings.ceil_div(2), level: rise }
-    return :wait
+    return :watching
   }
 
-  if @ticks_heated == @heat_limit { return :wait }
+  if @ticks_heated == @heat_limit { return :out_of_heat }
   @ticks_heated += 1
-  :heat
+  :heating
 }
 
 // The gains for readings that have leveled off at this rise. Returns none if no vat could have
@@ -141,4 +145,25 @@ fn Coast.tick(edit self, rise: Rise) -> Rise? {
   climb = level - @level
   self = Coast { window_ticks: @window_ticks, level, steepest: max(@steepest, climb) }
   if @steepest > 0 and climb <= @steepest / 4 { level } else { none }
+}
+
+// The rest of this file says what Pulse.tick has to do. It shares no helper or constant with it, so
+// that one slip can't change both.
+
+// Whether this is one reading on from `before`. Until two readings in a row are a degree above the
+// baseline, it heats if it may. This leaves open when the vat then counts as measured.
+pub spec fn Pulse.follows(self, before: Pulse, reading: Celsius) -> Bool {
+  rise = if @baseline is :known(start) { reading.units - start.units } else { 0 }
+  heats = not @has_risen() and before.ticks_heated < before.heat_limit
+
+  @heat_limit == before.heat_limit
+    and @readings == before.readings + 1
+    and @baseline.follows(before.baseline, reading)
+    and @last_rise == rise
+    and @has_risen() == (before.has_risen() or (rise >= 1000 and before.last_rise >= 1000))
+    and @ticks_heated == before.ticks_heated + if heats { 1 } else { 0 }
+}
+
+pub spec fn Pulse.has_just_heated(self, before: Pulse) -> Bool {
+  @ticks_heated > before.ticks_heated
 }

@@ -7,9 +7,9 @@ import ./vat { Vat, VatSetup }
 fn measure(setup: VatSetup, take pulse: Pulse, distort: fn(Int, Celsius) -> Celsius) -> Gains {
   var vat = Vat(setup), relay = Relay(pulse.cycle_ticks)
   for tick in 0..1800 {
-    step = pulse.tick((distort(tick, vat.reading()) - setup.start).units)
-    if step is :adopt(gains) { return gains }
-    heater = relay.tick(if step == :heat { pulse.power } else { 0 })
+    phase = pulse.tick(distort(tick, vat.reading()))
+    if phase is :measured(gains) { return gains }
+    heater = relay.tick(if phase == :heating { pulse.power } else { 0 })
     vat.tick(Switches { heater, cooler: false })
   }
 
@@ -18,14 +18,14 @@ fn measure(setup: VatSetup, take pulse: Pulse, distort: fn(Int, Celsius) -> Cels
 
 test "a vat that loses nothing is measured to the tick" {
   // The heater adds a tenth of a degree a tick, which shows 40 ticks late.
-  var pulse = Pulse(300, 100, 1), step = Step.wait
-  while step is not :adopt(_) {
-    step = pulse.tick((pulse.readings - 39).clamp(0, pulse.ticks_heated) * 100)
+  var pulse = Pulse(300, 100, 1), phase = Phase.heating
+  while phase is not :measured(_) {
+    phase = pulse.tick(Celsius.units((pulse.readings - 39).clamp(0, pulse.ticks_heated) * 100))
   }
 
   // So a degree takes 10 ticks at 100%. Rounding each average down adds a tick to the lag.
   expect pulse.ticks_heated == 50
-  expect step == :adopt(Gains { proportional: 24.390243, integral: 0.118976, derivative: 500 })
+  expect phase == :measured(Gains { proportional: 24.390243, integral: 0.118976, derivative: 500 })
 }
 
 test "the measurements are near the simulated vat's own numbers, whatever the power or the cycle" {
@@ -62,7 +62,7 @@ test "one blip of a degree and a half hardly changes the gains" {
 test "the pulse ends at the heat limit, and the vat is still measured" {
   var pulse = Pulse(3, 100, 10)
   for tick in 0..1000 {
-    expect pulse.tick(0) == if tick < 3 { :heat } else { :wait }
+    expect pulse.tick(20) == if tick < 3 { :heating } else { :out_of_heat }
   }
 
   full = measure(VatSetup {}, Pulse(300, 100, 10), (_, reading) => reading)
@@ -72,15 +72,15 @@ test "the pulse ends at the heat limit, and the vat is still measured" {
 
 test "readings that jump and stick, or fall back, aren't a measurement" {
   var pulse = Pulse(300, 100, 10)
-  for rise in [0, 1000, 1000] { _ = pulse.tick(rise) }
-  (next, last) = each((1000, 1000), (2000, 999), (2000, -500))
-  for _ in 0..2 { expect pulse.tick(next) == :wait }
-  for _ in 0..1000 { expect pulse.tick(last) == :wait }
+  for reading in [Celsius(20), 20, 21, 21] { _ = pulse.tick(reading) }
+  (next, last) = each<(Celsius, Celsius)>((21, 21), (22, 20.999), (22, 19.5))
+  for _ in 0..2 { expect pulse.tick(next) == :watching }
+  for _ in 0..1000 { expect pulse.tick(last) == :watching }
 }
 
 test "gains that are out of range aren't adopted" {
   (cycle_ticks, is_adopted) = each((40_000, true), (40_001, false))
   var pulse = Pulse(300, 100, cycle_ticks)
-  for rise in [0, 1000, 1000, 2000, 2000, 2000] { _ = pulse.tick(rise) }
-  expect (pulse.tick(2000) is :adopt(_)) == is_adopted
+  for reading in [Celsius(20), 20, 21, 21, 22, 22, 22] { _ = pulse.tick(reading) }
+  expect (pulse.tick(22) is :measured(_)) == is_adopted
 }

@@ -1,13 +1,17 @@
-// The rules for how a trial ends. Its Pulse chooses the output, and does the measuring.
+// The rules for how a trial ends. Its Pulse does all the measuring, and says how that's going. The
+// trial decides whether it may go on.
 
-import ./pulse { Pulse, Step, TrialTicks }
-import ./spikes { median }
+import ./pid { Gains }
+import ./pulse { Pulse, TrialTicks }
 import ./units { Celsius }
 
 // If several come on one reading, the first is the reason.
 pub type TrialFailure = stopped | too_warm | unsteady | out_of_heat | out_of_time | interrupted
 
 pub type TrialStatus = not_asked | running | succeeded | failed(TrialFailure)
+
+// What the controller has to do on this tick. Except for `heat`, the output is at its lower limit.
+pub type Step = heat | wait | adopt(Gains) | give_up
 
 // How far below the melting temperature the first reading has to be.
 const headroom: Celsius = 15
@@ -20,28 +24,16 @@ pub type Trial {
   pub readonly time_limit: TrialTicks,
   pub readonly pulse: Pulse,
   pub readonly has_other_heat: Bool,  // from a lower limit above 0%
-  pub readonly first_reading: Celsius? = none,
   pub readonly last_reading: Celsius? = none,
-
-  // The vat's starting temperature. It's the median of the first three readings, since any one of
-  // them may be off. Until it's known, no reading counts as a rise.
-  pub readonly baseline: Celsius? = none,
 }
   claim @status != :not_asked
   claim if @status == :running { @pulse.readings < @time_limit }
-  claim if @baseline is some(baseline) {
-    @pulse.readings >= 3
-      and @last_reading is some(last)
-      and @pulse.last_rise == last.units - baseline.units
-  } else {
-    @pulse.last_rise == 0
-  }
 
-pub fn Trial.new(time_limit: TrialTicks, pulse: Pulse, has_other_heat: Bool = false) -> Trial {
-  proved require pulse.readings == 0 and pulse.last_rise == 0
+pub fn Trial.new(time_limit: TrialTicks, pulse: Pulse, has_other_heat: Bool) -> Trial {
+  proved require pulse.readings == 0
 
   claim result.status == :running and result.time_limit == time_limit and result.pulse == pulse
-  claim result.first_reading is none and result.last_reading is none and result.baseline is none
+  claim result.last_reading is none
   claim result.has_other_heat == has_other_heat
 
   Trial { time_limit, pulse, has_other_heat }
@@ -54,25 +46,19 @@ pub fn Trial.tick(edit self, reading: Celsius, melt: Celsius, is_stuck: Bool) ->
   claim @follows(old self, reading, melt, is_stuck)
   claim (result == :heat) == @has_just_heated(old self)
   claim (result is :adopt(_)) == (@status == :succeeded)
+  claim (result == :give_up) == (@status is :failed(_))
   claim never allocates
   claim terminates
 
   fault = @fault(reading, melt, is_stuck)
-  first = @first_reading else reading
-  if @pulse.readings == 2 and @last_reading is some(second) {
-    @baseline = median(first, second, reading)
-  }
-
-  @first_reading = first
   @last_reading = reading
-
-  step = @pulse.tick(i128(reading.units) - (@baseline else reading).units)
+  phase = @pulse.tick(reading)
   @status = if fault is some(failure) {
     :failed(failure)
-  } else if @has_other_heat and step == :wait and not @pulse.has_risen() {
+  } else if phase == :out_of_heat and @has_other_heat {
     // A rise may still come, but the readings couldn't say whose heat it was.
     :failed(:out_of_heat)
-  } else if step is :adopt(_) {
+  } else if phase is :measured(_) {
     :succeeded
   } else if @pulse.readings == @time_limit {
     :failed(:out_of_time)
@@ -80,7 +66,12 @@ pub fn Trial.tick(edit self, reading: Celsius, melt: Celsius, is_stuck: Bool) ->
     :running
   }
 
-  if @status is :failed(_) { :wait } else { step }
+  if @status is :failed(_) { return :give_up }
+  match phase {
+    :heating => :heat
+    :out_of_heat | :watching => :wait
+    :measured(gains) => :adopt(gains)
+  }
 }
 
 // The failures that beat a success.
@@ -108,9 +99,9 @@ pub fn Trial.interrupt(edit self) {
 pub spec fn Trial.is_new(self, time_limit: Int, heat_limit: Int) -> Bool {
   @status == :running
     and @time_limit == time_limit
-    and @first_reading is none
     and @last_reading is none
-    and @baseline is none
+    and @pulse.baseline == :no_readings
+    and @pulse.last_rise == 0
     and @pulse.heat_limit == heat_limit
     and @pulse.readings == 0
     and @pulse.ticks_heated == 0
@@ -123,7 +114,7 @@ pub spec fn Trial.interrupted(self) -> Trial {
 
 // Whether the latest tick was one of the pulse's.
 pub spec fn Trial.has_just_heated(self, before: Trial) -> Bool {
-  @status == :running and @pulse.ticks_heated > before.pulse.ticks_heated
+  @status == :running and @pulse.has_just_heated(before.pulse)
 }
 
 // Whether this trial is one reading on from `before`. It leaves open when the vat counts as
@@ -135,47 +126,26 @@ pub spec fn Trial.follows(
   melt: Celsius,
   is_stuck: Bool,
 ) -> Bool {
-  first = before.first_reading else reading
   is_too_warm = reading >= melt or (before.last_reading is none and reading > melt - 15)
   is_unsteady = before.last_reading is some(last) and not (last - 2 <= reading <= last + 2)
   is_out_of_time = before.pulse.readings + 1 >= before.time_limit
-  is_a_degree_up = @baseline is some(baseline)
-    and before.last_reading is some(previous)
-    and min(previous, reading) >= baseline + 1
-
-  needs_heat = not before.pulse.has_risen() and not is_a_degree_up
-  has_heat = before.pulse.ticks_heated < before.pulse.heat_limit
+  is_out_of_heat = not @pulse.has_risen() and before.pulse.ticks_heated >= before.pulse.heat_limit
 
   @time_limit == before.time_limit
     and @has_other_heat == before.has_other_heat
-    and @first_reading == first
     and @last_reading == reading
-    and (if before.pulse.readings == 2 and before.last_reading is some(second) {
-      @baseline == middle(first, second, reading)
-    } else {
-      @baseline == before.baseline
-    })
-    and @pulse.heat_limit == before.pulse.heat_limit
-    and @pulse.readings == before.pulse.readings + 1
-    and @pulse.ticks_heated
-      == before.pulse.ticks_heated + (if needs_heat and has_heat { 1 } else { 0 })
-    and @pulse.has_risen() != needs_heat
+    and @pulse.follows(before.pulse, reading)
     and if is_stuck {
       @status == :failed(:stopped)
     } else if is_too_warm {
       @status == :failed(:too_warm)
     } else if is_unsteady {
       @status == :failed(:unsteady)
-    } else if @has_other_heat and needs_heat and not has_heat {
+    } else if @has_other_heat and is_out_of_heat {
       @status == :failed(:out_of_heat)
     } else if @status == :succeeded {
       @pulse.has_risen()
     } else {
       @status == if is_out_of_time { :failed(:out_of_time) } else { :running }
     }
-}
-
-pub spec fn middle(first: Celsius, second: Celsius, third: Celsius) -> Celsius {
-  if second <= first <= third or third <= first <= second { return first }
-  if first <= second <= third or third <= second <= first { second } else { third }
 }

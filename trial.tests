@@ -17,7 +17,7 @@ fn status_after(
   for at, reading in readings {
     if trial.status != :running { panic("it ended before reading {at}") }
     step = trial.tick(reading, melt, is_stuck and at == readings.size - 1)
-    if trial.status is :failed(_) and step != :wait { panic("a failed trial said to {step}") }
+    if trial.status is :failed(_) and step != :give_up { panic("a failed trial said to {step}") }
   }
 
   trial.status
@@ -77,7 +77,7 @@ test "a trial isn't out of heat if it needs no more than it had" {
 }
 
 test "only a trial that's running can be interrupted" {
-  var running = Trial(1, Pulse(300, 100, 10)), over = Trial(1, Pulse(300, 100, 10))
+  var running = Trial(1, Pulse(300, 100, 10), has_other_heat: false), over = copy running
   _ = over.tick(20, 45, false)
   running.interrupt()
   over.interrupt()
