@@ -31,13 +31,16 @@ pub type Controller {
   }
 
   // Until the first reading, and while a trial runs, the batch hasn't begun.
-  claim if @watchdog.last_reading is none or @is_on_trial() {
+  claim if @spikes.last is none or @is_on_trial() {
     @progress == Progress(@progress.recipe) and @pid == @pid.without_integral() and not @is_stopped
   }
 
   claim if @is_on_trial() {
     @pid.mode == :automatic and @pid.tuning.low < @pid.tuning.high
   }
+
+  // The two parts that keep the last reading agree on it.
+  claim @watchdog.last_reading == @spikes.last?.reading
 
 // If several apply, the first is the reason.
 pub type TrialRefusal = already_asked | already_read | taken_over | equal_limits
@@ -93,7 +96,7 @@ pub fn Controller.start_trial(
 ) fails TrialRefusal {
   claim fails
     == (old @trial is not none
-      or @watchdog.last_reading is not none
+      or @spikes.last is not none
       or @pid.mode != :automatic
       or @pid.tuning.low == @pid.tuning.high)
 
@@ -109,7 +112,7 @@ pub fn Controller.start_trial(
   claim @interlock == old @interlock and @spikes == old @spikes and @cooler == old @cooler
 
   if @trial is not none { fail :already_asked }
-  if @watchdog.last_reading is not none { fail :already_read }
+  if @has_had_reading() { fail :already_read }
 
   // Only a reading can bring the mode back to automatic.
   if @pid.mode != :automatic { fail :taken_over }
@@ -118,6 +121,8 @@ pub fn Controller.start_trial(
   power = @pid.tuning.high - @pid.tuning.low
   @trial = Trial(time_limit, Pulse(heat_limit, power, @heater.cycle_ticks), @pid.tuning.low > 0)
 }
+
+fn Controller.has_had_reading(self) -> Bool { @spikes.last is not none }
 
 // Once this is `succeeded`, the new gains are in pid.tuning.
 pub fn Controller.trial_status(self) -> TrialStatus {
@@ -198,10 +203,11 @@ pub fn Controller.tick(edit self, reading: Celsius) -> Switches {
   // The watchdog goes first, so a reading that stops the controller can't also finish a stage, or
   // make a trial succeed.
   is_stuck = @watchdog.tick(@progress.target(), reading, @pid.mode == :automatic)
+  previous = @spikes.last?.reading
   trusted = @spikes.tick(reading)
 
   if edit @trial is some(trial) and trial.status == :running {
-    step = trial.tick(reading, @progress.recipe.melt, is_stuck)
+    step = trial.tick(reading, previous, @progress.recipe.melt, is_stuck)
     @pid.tick_at(if step == :heat { @pid.tuning.high } else { @pid.tuning.low }, trusted)
     if step is :adopt(gains) { @pid.set_gains(gains) }
     if step == :give_up { @pid.take_over_at_low() }
@@ -229,7 +235,7 @@ fn Controller.switch_relays(edit self, demand: Percent, wants_cooler: Bool) -> S
 }
 
 fn Controller.stop(edit self) {
-  proved require @watchdog.last_reading is not none and not @is_on_trial()
+  proved require @spikes.last is not none and not @is_on_trial()
 
   @pid.take_over_at_low()
   @progress = Progress(@progress.recipe)
@@ -275,11 +281,12 @@ spec fn Controller.follows_trial(self, before: Controller, reading: Celsius) -> 
   trusted = before.spikes.trusted(reading)
   ticked = before.pid.ticked_at(output, trusted)
 
-  trial.follows(was, reading, melt, @is_stopped) and match trial.status {
-    :succeeded => @pid == ticked.with_gains(@pid.tuning.gains())
-    :failed(_) => @pid.follows(before.pid.taken_over_at_low(), melt, trusted)
-    :running | :not_asked => @pid == ticked
-  }
+  trial.follows(was, reading, before.spikes.last?.reading, melt, @is_stopped)
+    and match trial.status {
+      :succeeded => @pid == ticked.with_gains(@pid.tuning.gains())
+      :failed(_) => @pid.follows(before.pid.taken_over_at_low(), melt, trusted)
+      :running | :not_asked => @pid == ticked
+    }
 }
 
 spec fn Controller.wants_cooler(self, reading: Celsius) -> Bool {

@@ -52,7 +52,9 @@ pub type Pid {
   pub readonly output: Percent,  // the latest, from a tick or from the operator
   integral: Term,
   derivative: Term = 0,
-  last_reading: Celsius? = none,
+
+  // What the last tick was given. In a Controller, that's the trusted temperature.
+  last_temperature: Celsius? = none,
 }
   claim @tuning.low <= @output <= @tuning.high
   claim to_term(@tuning.low) <= @integral <= to_term(@tuning.high)
@@ -60,7 +62,7 @@ pub type Pid {
 pub fn Pid.new(tuning: Tuning = Tuning {}) -> Pid {
   claim result.tuning == tuning and result.mode == :automatic
   claim result.output == tuning.low and result.integral == billionths(tuning.low)
-  claim result.derivative == 0 and result.last_reading is none
+  claim result.derivative == 0 and result.last_temperature is none
 
   Pid { tuning, output: tuning.low, integral: to_term(tuning.low) }
 }
@@ -203,13 +205,13 @@ fn Pid.steer(edit self, error: Error, low: Percent, high: Percent) -> Percent {
 fn Pid.track_slope(edit self, reading: Celsius) {
   claim @derivative == (old self).derivative_after(reading)
 
-  fall = i128((@last_reading else reading).units) - reading.units
+  fall = i128((@last_temperature else reading).units) - reading.units
   ticks = @tuning.smoothing_ticks
   weighted = @derivative * (ticks - 1) + fall * @tuning.derivative.units
 
   // Limiting comes first, so that the division needs only 64 bits.
   @derivative = limited(weighted, -full_power * ticks, full_power * ticks) / ticks
-  @last_reading = reading
+  @last_temperature = reading
 }
 
 fn limited(value: i128, low: Int, high: Int) -> Int {
@@ -259,7 +261,7 @@ internal spec fn Pid.ticked_at(self, output: Percent, reading: Celsius) -> Pid {
   require @tuning.low <= output <= @tuning.high
   claim result.tuning == @tuning
 
-  Pid { ..self, output, derivative: @derivative_after(reading), last_reading: reading }
+  Pid { ..self, output, derivative: @derivative_after(reading), last_temperature: reading }
 }
 
 internal spec fn Tuning.gains(self) -> Gains {
@@ -282,7 +284,7 @@ pub spec fn Pid.follows(self, before: Pid, target: Celsius, reading: Celsius) ->
 
   // The derivative is kept up in every mode, so it's right when control comes back.
   @tuning == before.tuning
-    and @last_reading == reading
+    and @last_temperature == reading
     and @derivative == before.derivative_after(reading)
     and match before.mode {
       :automatic => {
@@ -331,7 +333,7 @@ spec fn Pid.steered_integral(self, error: Int, output: Percent) -> Int {
 spec fn Pid.derivative_after(self, reading: Celsius) -> Int {
   claim -billionths(100) <= result <= billionths(100)
 
-  fall = if @last_reading is some(last) { last.units - reading.units } else { 0 }
+  fall = if @last_temperature is some(last) { last.units - reading.units } else { 0 }
   ticks = @tuning.smoothing_ticks
   smoothed = (@derivative * (ticks - 1) + fall * @tuning.derivative.units) / ticks
   nearest_between(smoothed, -billionths(100), billionths(100))

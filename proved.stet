@@ -250,11 +250,6 @@ pub fn run_trial(
       and trial.pulse.heat_limit == heat_limit
       and trial.pulse.readings == done
       and ticks_heated == trial.pulse.ticks_heated
-      and (if done == 0 {
-        trial.last_reading is none
-      } else {
-        trial.last_reading == events[done - 1].reading
-      })
       and trial.pulse.baseline == baseline_so_far(events, done)
       and trial.pulse.last_rise
         == (if done < 3 { 0 } else { events[done - 1].reading.units - baseline_of(events).units })
@@ -434,8 +429,8 @@ pub fn run_past_wild_reading(controller: Controller, events: [Event], at: Int) -
     invariant are_twins(misled, twin)
 
     // The wild reading finds the one before it trusted, and leaves it so.
-    invariant if done > 0 { misled.spikes.last_reading == events[done - 1].reading }
-    invariant if at <= done <= at + 1 { misled.spikes.last_trusted == before }
+    invariant if done > 0 { misled.spikes.last?.reading == events[done - 1].reading }
+    invariant if at <= done <= at + 1 { misled.spikes.last?.trusted == before }
 
     operate(edit misled, event.operator)
     operate(edit twin, event.operator)

@@ -8,13 +8,13 @@ import ./units { Celsius }
 // A change up to this size is trusted at once, so that true readings aren't delayed.
 const max_blip: Celsius = 2
 
-pub type SpikeFilter {
-  pub readonly last_reading: Celsius? = none,
-  pub readonly last_trusted: Celsius? = none,
-}
+// A reading as it came, and the temperature that was trusted on that tick.
+pub data Sample { reading: Celsius, trusted: Celsius }
+
+pub type SpikeFilter { pub readonly last: Sample? = none }
 
 pub fn SpikeFilter.new() -> SpikeFilter {
-  claim result.last_reading is none and result.last_trusted is none
+  claim result.last is none
 
   SpikeFilter {}
 }
@@ -24,17 +24,19 @@ pub fn SpikeFilter.tick(edit self, reading: Celsius) -> Celsius {
   claim self == (old self).after(reading) and result == (old self).trusted(reading)
 
   // A change that lasts is acted on by its second reading, however noisy it is.
-  claim if old @last_reading is some(last) { min(last, reading) <= result <= max(last, reading) }
+  claim if old @last is some(last) {
+    min(last.reading, reading) <= result <= max(last.reading, reading)
+  }
 
   claim never allocates
   claim terminates
 
-  (last, was) = (@last_reading else reading, @last_trusted else reading)
+  last = @last else Sample { reading, trusted: reading }
 
   // Without the second test, a thermometer whose every other reading is wild wouldn't be followed.
-  is_plausible = are_close(reading, last) or are_close(reading, was)
-  trusted = if is_plausible { reading } else { median(was, last, reading) }
-  self = SpikeFilter { last_reading: reading, last_trusted: trusted }
+  is_plausible = are_close(reading, last.reading) or are_close(reading, last.trusted)
+  trusted = if is_plausible { reading } else { median(last.trusted, last.reading, reading) }
+  @last = Sample { reading, trusted }
   trusted
 }
 
@@ -50,14 +52,14 @@ pub fn median(first: Celsius, second: Celsius, third: Celsius) -> Celsius {
 // them, so that one slip can't change both.
 
 pub spec fn SpikeFilter.after(self, reading: Celsius) -> SpikeFilter {
-  SpikeFilter { last_reading: reading, last_trusted: @trusted(reading) }
+  SpikeFilter { last: Sample { reading, trusted: @trusted(reading) } }
 }
 
 // A reading within 2 C of the last one, or of what was last trusted, is taken as true. Otherwise
 // what's trusted moves only as far as the last two readings both go.
 pub spec fn SpikeFilter.trusted(self, reading: Celsius) -> Celsius {
-  last = @last_reading else return reading
-  was = @last_trusted else return reading
+  sample = @last else return reading
+  (last, was) = (sample.reading, sample.trusted)
   if last - 2 <= reading <= last + 2 or was - 2 <= reading <= was + 2 { return reading }
   if last > was and reading > was { return min(last, reading) }
   if last < was and reading < was { return max(last, reading) }

@@ -24,7 +24,6 @@ pub type Trial {
   pub readonly time_limit: TrialTicks,
   pub readonly pulse: Pulse,
   pub readonly has_other_heat: Bool,  // from a lower limit above 0%
-  pub readonly last_reading: Celsius? = none,
 }
   claim @status != :not_asked
   claim if @status == :running { @pulse.readings < @time_limit }
@@ -33,27 +32,30 @@ pub fn Trial.new(time_limit: TrialTicks, pulse: Pulse, has_other_heat: Bool) -> 
   proved require pulse.readings == 0
 
   claim result.status == :running and result.time_limit == time_limit and result.pulse == pulse
-  claim result.last_reading is none
   claim result.has_other_heat == has_other_heat
 
   Trial { time_limit, pulse, has_other_heat }
 }
 
-// Takes one reading. `is_stuck` says whether that reading stops the controller.
-pub fn Trial.tick(edit self, reading: Celsius, melt: Celsius, is_stuck: Bool) -> Step {
+// Takes one reading, with any that came before it. `is_stuck` says whether it stops the controller.
+pub fn Trial.tick(
+  edit self,
+  reading: Celsius,
+  previous: Celsius?,
+  melt: Celsius,
+  is_stuck: Bool,
+) -> Step {
   proved require @status == :running
 
-  claim @follows(old self, reading, melt, is_stuck)
+  claim @follows(old self, reading, previous, melt, is_stuck)
   claim (result == :heat) == @has_just_heated(old self)
   claim (result is :adopt(_)) == (@status == :succeeded)
   claim (result == :give_up) == (@status is :failed(_))
   claim never allocates
   claim terminates
 
-  fault = @fault(reading, melt, is_stuck)
-  @last_reading = reading
   phase = @pulse.tick(reading)
-  @status = if fault is some(failure) {
+  @status = if fault(reading, previous, melt, is_stuck) is some(failure) {
     :failed(failure)
   } else if phase == :out_of_heat and @has_other_heat {
     // A rise may still come, but the readings couldn't say whose heat it was.
@@ -75,11 +77,11 @@ pub fn Trial.tick(edit self, reading: Celsius, melt: Celsius, is_stuck: Bool) ->
 }
 
 // The failures that beat a success.
-fn Trial.fault(self, reading: Celsius, melt: Celsius, is_stuck: Bool) -> TrialFailure? {
+fn fault(reading: Celsius, previous: Celsius?, melt: Celsius, is_stuck: Bool) -> TrialFailure? {
   if is_stuck { return :stopped }
   if reading >= melt { return :too_warm }
 
-  last = @last_reading else {
+  last = previous else {
     return if i128(melt.units) - reading.units < headroom.units { :too_warm } else { none }
   }
 
@@ -99,7 +101,6 @@ pub fn Trial.interrupt(edit self) {
 pub spec fn Trial.is_new(self, time_limit: Int, heat_limit: Int) -> Bool {
   @status == :running
     and @time_limit == time_limit
-    and @last_reading is none
     and @pulse.baseline == :no_readings
     and @pulse.last_rise == 0
     and @pulse.heat_limit == heat_limit
@@ -123,17 +124,17 @@ pub spec fn Trial.follows(
   self,
   before: Trial,
   reading: Celsius,
+  previous: Celsius?,
   melt: Celsius,
   is_stuck: Bool,
 ) -> Bool {
-  is_too_warm = reading >= melt or (before.last_reading is none and reading > melt - 15)
-  is_unsteady = before.last_reading is some(last) and not (last - 2 <= reading <= last + 2)
+  is_too_warm = reading >= melt or (previous is none and reading > melt - 15)
+  is_unsteady = previous is some(last) and not (last - 2 <= reading <= last + 2)
   is_out_of_time = before.pulse.readings + 1 >= before.time_limit
   is_out_of_heat = not @pulse.has_risen() and before.pulse.ticks_heated >= before.pulse.heat_limit
 
   @time_limit == before.time_limit
     and @has_other_heat == before.has_other_heat
-    and @last_reading == reading
     and @pulse.follows(before.pulse, reading)
     and if is_stuck {
       @status == :failed(:stopped)

@@ -16,7 +16,7 @@ fn status_after(
   var trial = Trial(time_limit, Pulse(heat_limit, 100, 10), has_other_heat)
   for at, reading in readings {
     if trial.status != :running { panic("it ended before reading {at}") }
-    step = trial.tick(reading, melt, is_stuck and at == readings.size - 1)
+    step = trial.tick(reading, readings.get(at - 1), melt, is_stuck and at == readings.size - 1)
     if trial.status is :failed(_) and step != :give_up { panic("a failed trial said to {step}") }
   }
 
@@ -78,7 +78,7 @@ test "a trial isn't out of heat if it needs no more than it had" {
 
 test "only a trial that's running can be interrupted" {
   var running = Trial(1, Pulse(300, 100, 10), has_other_heat: false), over = copy running
-  _ = over.tick(20, 45, false)
+  _ = over.tick(20, none, 45, false)
   running.interrupt()
   over.interrupt()
   expect running.status == :failed(:interrupted) and over.status == :failed(:out_of_time)

@@ -8,6 +8,8 @@ pub type StopTicks = Int where it >= 1
 pub type Watchdog {
   pub readonly stop_ticks: StopTicks,
   pub readonly ticks_stuck: Int where it >= 0 = 0,  // the latest readings in a row that counted
+
+  // As it came, however wild. A Watchdog also works alone, so it keeps its own.
   pub readonly last_reading: Celsius? = none,
 }
   claim @ticks_stuck < @stop_ticks
