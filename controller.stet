@@ -8,7 +8,7 @@ import ./pulse { Pulse, TrialTicks }
 import ./relay { CycleTicks, Relay }
 import ./spikes { SpikeFilter }
 import ./stages { Progress, Recipe }
-import ./trial { Trial, TrialStatus }
+import ./trial { Step, Trial, TrialStatus }
 import ./units { Celsius, Percent, Switches }
 import ./watchdog { StopTicks, Watchdog }
 
@@ -200,46 +200,62 @@ pub fn Controller.tick(edit self, reading: Celsius) -> Switches {
   claim never allocates
   claim terminates
 
-  // The watchdog goes first, so a reading that stops the controller can't also finish a stage, or
-  // make a trial succeed.
-  is_stuck = @watchdog.tick(@progress.target(), reading, @pid.mode == :automatic)
   previous = @spikes.last?.reading
   trusted = @spikes.tick(reading)
 
+  // The stop goes first, so a reading that stops the controller can't also finish a stage, or make
+  // a trial succeed.
+  if @watchdog.tick(@progress.target(), reading, @pid.mode == :automatic) { @stop() }
+
+  var wants_cooler = false
   if edit @trial is some(trial) and trial.status == :running {
-    step = trial.tick(reading, previous, @progress.recipe.melt, is_stuck)
-    @pid.tick_at(if step == :heat { @pid.tuning.high } else { @pid.tuning.low }, trusted)
-    if step is :adopt(gains) { @pid.set_gains(gains) }
-    if step == :give_up { @pid.take_over_at_low() }
-    if is_stuck { @stop() }
-    return @switch_relays(@pid.output, wants_cooler: false)
+    step = trial.tick(reading, previous, @progress.recipe.melt)
+    @take_trial_step(step, trusted)
+  } else {
+    @tick_batch(reading, trusted)
+    wants_cooler = @cooler.tick(@progress, reading, trusted, @pid.output == @pid.tuning.high)
   }
 
-  was_cooling = @progress.stage == :cooling
-  if is_stuck { @stop() }
-  if not @is_stopped { @progress.tick(reading) }
-  is_cooling = @progress.stage == :cooling
-
-  // The heat that balanced the cooler would overshoot the holding temperature by over a degree.
-  if was_cooling and not is_cooling { @pid.clear_integral() }
-  demand = @pid.tick(@progress.target(), trusted)
-  wants_cooler = @cooler.tick(@progress, reading, trusted, demand == @pid.tuning.high)
-  @switch_relays(demand, wants_cooler)
+  @switch_relays(wants_cooler)
 }
 
-fn Controller.switch_relays(edit self, demand: Percent, wants_cooler: Bool) -> Switches {
-  heater = @heater.tick(demand)
-  edit interlock = @interlock else return Switches { heater, cooler: wants_cooler }
-  may_cool = interlock.tick(heater, @heater.ticks_left)
-  Switches { heater, cooler: wants_cooler and may_cool }
-}
-
+// Fails any trial, abandons the batch, and takes the heater over.
 fn Controller.stop(edit self) {
-  proved require @spikes.last is not none and not @is_on_trial()
+  proved require @spikes.last is not none
 
+  if edit @trial is some(trial) { trial.abort(:stopped) }
+  if @progress.stage == :cooling { @pid.clear_integral() }
   @pid.take_over_at_low()
   @progress = Progress(@progress.recipe)
   @is_stopped = true
+}
+
+fn Controller.take_trial_step(edit self, step: Step, trusted: Celsius) {
+  @pid.tick_at(if step == :heat { @pid.tuning.high } else { @pid.tuning.low }, trusted)
+  match step {
+    :heat | :wait => {}
+    :adopt(gains) => @pid.set_gains(gains)
+    :give_up => @pid.take_over_at_low()
+  }
+}
+
+// Counts the reading toward the stage, and then steers for the stage's target.
+fn Controller.tick_batch(edit self, reading: Celsius, trusted: Celsius) {
+  proved require @spikes.last is not none and not @is_on_trial()
+
+  was_cooling = @progress.stage == :cooling
+  if not @is_stopped { @progress.tick(reading) }
+
+  // The heat that balanced the cooler would overshoot the holding temperature by over a degree.
+  if was_cooling and @progress.stage != :cooling { @pid.clear_integral() }
+  _ = @pid.tick(@progress.target(), trusted)
+}
+
+fn Controller.switch_relays(edit self, wants_cooler: Bool) -> Switches {
+  heater = @heater.tick(@pid.output)
+  edit interlock = @interlock else return Switches { heater, cooler: wants_cooler }
+  may_cool = interlock.tick(heater, @heater.ticks_left)
+  Switches { heater, cooler: wants_cooler and may_cool }
 }
 
 // Gives the operator the heater, from its next cycle. The stages and the cooler carry on, and so
@@ -251,10 +267,10 @@ pub fn Controller.take_over(edit self, output: Percent) fails OutsideLimits {
   claim @watchdog == old @watchdog and @is_stopped == old @is_stopped
   claim @spikes == old @spikes and @cooler == old @cooler
   claim @trial
-    == if succeeds and old @trial is some(trial) { trial.interrupted() } else { old @trial }
+    == if succeeds and old @trial is some(trial) { trial.aborted(:interrupted) } else { old @trial }
 
   @pid.take_over(output)
-  if edit @trial is some(trial) { trial.interrupt() }
+  if edit @trial is some(trial) { trial.abort(:interrupted) }
 }
 
 // Ends manual control, and any stop.
@@ -280,13 +296,17 @@ spec fn Controller.follows_trial(self, before: Controller, reading: Celsius) -> 
   output = if trial.has_just_heated(was) { tuning.high } else { tuning.low }
   trusted = before.spikes.trusted(reading)
   ticked = before.pid.ticked_at(output, trusted)
+  has_moved_on = if @is_stopped {
+    trial == was.aborted(:stopped)
+  } else {
+    trial.follows(was, reading, before.spikes.last?.reading, melt)
+  }
 
-  trial.follows(was, reading, before.spikes.last?.reading, melt, @is_stopped)
-    and match trial.status {
-      :succeeded => @pid == ticked.with_gains(@pid.tuning.gains())
-      :failed(_) => @pid.follows(before.pid.taken_over_at_low(), melt, trusted)
-      :running | :not_asked => @pid == ticked
-    }
+  has_moved_on and match trial.status {
+    :succeeded => @pid == ticked.with_gains(@pid.tuning.gains())
+    :failed(_) => @pid.follows(before.pid.taken_over_at_low(), melt, trusted)
+    :running | :not_asked => @pid == ticked
+  }
 }
 
 spec fn Controller.wants_cooler(self, reading: Celsius) -> Bool {

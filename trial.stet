@@ -37,17 +37,11 @@ pub fn Trial.new(time_limit: TrialTicks, pulse: Pulse, has_other_heat: Bool) -> 
   Trial { time_limit, pulse, has_other_heat }
 }
 
-// Takes one reading, with any that came before it. `is_stuck` says whether it stops the controller.
-pub fn Trial.tick(
-  edit self,
-  reading: Celsius,
-  previous: Celsius?,
-  melt: Celsius,
-  is_stuck: Bool,
-) -> Step {
+// Takes one reading, with any that came before it.
+pub fn Trial.tick(edit self, reading: Celsius, previous: Celsius?, melt: Celsius) -> Step {
   proved require @status == :running
 
-  claim @follows(old self, reading, previous, melt, is_stuck)
+  claim @follows(old self, reading, previous, melt)
   claim (result == :heat) == @has_just_heated(old self)
   claim (result is :adopt(_)) == (@status == :succeeded)
   claim (result == :give_up) == (@status is :failed(_))
@@ -55,7 +49,7 @@ pub fn Trial.tick(
   claim terminates
 
   phase = @pulse.tick(reading)
-  @status = if fault(reading, previous, melt, is_stuck) is some(failure) {
+  @status = if fault(reading, previous, melt) is some(failure) {
     :failed(failure)
   } else if phase == :out_of_heat and @has_other_heat {
     // A rise may still come, but the readings couldn't say whose heat it was.
@@ -77,8 +71,7 @@ pub fn Trial.tick(
 }
 
 // The failures that beat a success.
-fn fault(reading: Celsius, previous: Celsius?, melt: Celsius, is_stuck: Bool) -> TrialFailure? {
-  if is_stuck { return :stopped }
+fn fault(reading: Celsius, previous: Celsius?, melt: Celsius) -> TrialFailure? {
   if reading >= melt { return :too_warm }
 
   last = previous else {
@@ -88,11 +81,11 @@ fn fault(reading: Celsius, previous: Celsius?, melt: Celsius, is_stuck: Bool) ->
   if (i128(reading.units) - last.units).abs() > max_jump.units { :unsteady } else { none }
 }
 
-// It does nothing if the trial is over.
-pub fn Trial.interrupt(edit self) {
-  claim self == (old self).interrupted()
+// Fails the trial for a reason from outside it. It does nothing if the trial is over.
+pub fn Trial.abort(edit self, reason: TrialFailure) {
+  claim self == (old self).aborted(reason)
 
-  if @status == :running { @status = :failed(:interrupted) }
+  if @status == :running { @status = :failed(reason) }
 }
 
 // The rest of this file says what the calls above have to do. It shares no helper or constant with
@@ -109,8 +102,8 @@ pub spec fn Trial.is_new(self, time_limit: Int, heat_limit: Int) -> Bool {
     and not @pulse.has_risen()
 }
 
-pub spec fn Trial.interrupted(self) -> Trial {
-  Trial { ..self, status: if @status == :running { :failed(:interrupted) } else { @status } }
+pub spec fn Trial.aborted(self, reason: TrialFailure) -> Trial {
+  Trial { ..self, status: if @status == :running { :failed(reason) } else { @status } }
 }
 
 // Whether the latest tick was one of the pulse's.
@@ -126,7 +119,6 @@ pub spec fn Trial.follows(
   reading: Celsius,
   previous: Celsius?,
   melt: Celsius,
-  is_stuck: Bool,
 ) -> Bool {
   is_too_warm = reading >= melt or (previous is none and reading > melt - 15)
   is_unsteady = previous is some(last) and not (last - 2 <= reading <= last + 2)
@@ -136,9 +128,7 @@ pub spec fn Trial.follows(
   @time_limit == before.time_limit
     and @has_other_heat == before.has_other_heat
     and @pulse.follows(before.pulse, reading)
-    and if is_stuck {
-      @status == :failed(:stopped)
-    } else if is_too_warm {
+    and if is_too_warm {
       @status == :failed(:too_warm)
     } else if is_unsteady {
       @status == :failed(:unsteady)

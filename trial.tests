@@ -4,11 +4,10 @@ const hottest = Celsius.units(Int.max_value())
 // These rise and level off, and the last of them completes the measurement.
 const measurable: List<Celsius> = [20, 20, 21, 21, 22, 22, 22, 22]
 
-// The status after these readings. If `is_stuck`, the last of them stops the controller.
+// The status after these readings.
 fn status_after(
   readings: [Celsius],
   time_limit: TrialTicks = 1800,
-  is_stuck: Bool = false,
   melt: Celsius = 45,
   heat_limit: TrialTicks = 300,
   has_other_heat: Bool = false,
@@ -16,7 +15,7 @@ fn status_after(
   var trial = Trial(time_limit, Pulse(heat_limit, 100, 10), has_other_heat)
   for at, reading in readings {
     if trial.status != :running { panic("it ended before reading {at}") }
-    step = trial.tick(reading, readings.get(at - 1), melt, is_stuck and at == readings.size - 1)
+    step = trial.tick(reading, readings.get(at - 1), melt)
     if trial.status is :failed(_) and step != :give_up { panic("a failed trial said to {step}") }
   }
 
@@ -40,8 +39,8 @@ test "a reading may be two degrees from the one before, either way" {
   expect status_after([coldest, coldest + 2, 44]) == :failed(:unsteady)
 }
 
+// A stop comes from the controller, so tests/trials.tests shows that it beats all of these.
 test "the first failure in the list is the reason" {
-  expect status_after([20, hottest], 2, is_stuck: true) == :failed(:stopped)
   expect status_after([20, hottest], 2) == :failed(:too_warm)
   expect status_after([20, 30], 2) == :failed(:unsteady)
   expect status_after([20, 30], 2, heat_limit: 1, has_other_heat: true) == :failed(:unsteady)
@@ -54,7 +53,6 @@ test "a success beats the time limit, and no other failure" {
   (all_but_last, size) = (measurable[..measurable.size - 1], measurable.size)
   expect status_after(measurable, size) == :succeeded
   expect status_after(all_but_last, size - 1) == :failed(:out_of_time)
-  expect status_after(measurable, is_stuck: true) == :failed(:stopped)
 
   // Each of these ends a window that has hardly climbed, too.
   expect status_after([20, 20, 21, 21, 23, 23, 24, 21.9]) == :failed(:unsteady)
@@ -78,8 +76,8 @@ test "a trial isn't out of heat if it needs no more than it had" {
 
 test "only a trial that's running can be interrupted" {
   var running = Trial(1, Pulse(300, 100, 10), has_other_heat: false), over = copy running
-  _ = over.tick(20, none, 45, false)
-  running.interrupt()
-  over.interrupt()
+  _ = over.tick(20, none, 45)
+  running.abort(:interrupted)
+  over.abort(:interrupted)
   expect running.status == :failed(:interrupted) and over.status == :failed(:out_of_time)
 }

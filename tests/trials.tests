@@ -100,6 +100,26 @@ test "a trial's readings count toward a stop, and giving control back doesn't re
   expect controller.pid.tuning == Tuning { proportional: 40, integral: 0.12, derivative: 2200 }
 }
 
+test "a stop beats every other way that a reading could end a trial, even a success" {
+  (readings, stop_ticks, low, otherwise) = each<(List<Celsius>, Int, Percent, TrialStatus)>(
+    ([31], 1, 0, :failed(:too_warm)),
+    ([20, 17], 2, 0, :failed(:unsteady)),
+    ([20, 20, 20, 20], 4, 10, :failed(:out_of_heat)),
+    ([20, 20], 2, 0, :failed(:out_of_time)),
+    ([20, 20, 21, 21, 22, 22, 22, 22], 3, 0, :succeeded),
+  )
+
+  stops = each(true, false)
+  needed = if stops { stop_ticks } else { stop_ticks + 1 }
+  var controller = Controller(tuning: Tuning { low }, stop_ticks: needed)
+  controller.start_trial(time_limit: readings.size, heat_limit: 3)
+  for reading in readings { feed(edit controller, reading, 1) }
+  expect controller.trial_status() == if stops { :failed(:stopped) } else { otherwise }
+  if stops {
+    expect controller.pid.output == low and controller.pid.tuning == Tuning { low }
+  }
+}
+
 test "with a lower limit of 0%, too short a heat limit fails a trial as stopped" {
   (heat_limit, ends_at, ending) =
     each<(TrialTicks, Int, TrialStatus)>((20, 458, :failed(:stopped)), (21, 214, :succeeded))
