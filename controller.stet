@@ -32,7 +32,10 @@ pub type Controller {
 
   // Until the first reading, and while a trial runs, the batch hasn't begun.
   claim if @spikes.last is none or @is_on_trial() {
-    @progress == Progress(@progress.recipe) and @pid == @pid.without_integral() and not @is_stopped
+    @progress == Progress(@progress.recipe)
+      and @pid == @pid.without_integral()
+      and @cooler.is_fresh()
+      and not @is_stopped
   }
 
   claim if @is_on_trial() {
@@ -133,70 +136,18 @@ pub fn Controller.trial_status(self) -> TrialStatus {
 
 // Call this once a tick, even under manual control, and set the relays as it says.
 pub fn Controller.tick(edit self, reading: Celsius) -> Switches {
-  // It stops exactly when the watchdog says so, and no reading ends a stop.
-  claim @watchdog.follows(
-    old @watchdog,
-    @progress.recipe.aim(old @progress.stage),
-    reading,
-    old @pid.mode == :automatic,
-    @has_just_stopped(old self),
-  )
-
-  claim if old @is_stopped { @is_stopped }
-
-  // Each other part moves on by exactly one tick, whoever has the heater, except that a stop
-  // abandons the batch and takes the heater over, and that a trial's readings are its own.
-  claim if @is_stopped or (old self).is_on_trial() {
-    @progress == Progress(old @progress.recipe)
-  } else {
-    @progress.follows(old @progress, reading)
-  }
-
-  // Only the PID controller is shielded from a wild reading.
+  // Each part moves on by exactly one tick, whoever has the heater.
   claim @spikes == (old @spikes).after(reading)
+  claim @follows_watchdog(old self, reading)
   claim if (old self).is_on_trial() {
     @follows_trial(old self, reading)
   } else {
-    taken = if @has_just_stopped(old self) { (old @pid).taken_over_at_low() } else { old @pid }
-    @pid.follows(
-      if @ended_cooling(old self) { taken.without_integral() } else { taken },
-      @progress.recipe.aim(@progress.stage),
-      (old @spikes).trusted(reading),
-    )
+    @follows_batch(old self, reading)
   }
 
-  claim if not (old self).is_on_trial() { @trial == old @trial }
-
-  // The gains change only as a trial succeeds, and the rest of the tuning never does.
-  claim @pid.tuning == (old @pid.tuning).with_gains(@pid.tuning.gains())
-  claim @pid.tuning == old @pid.tuning
-    or ((old self).is_on_trial() and @trial_status() == :succeeded)
-
-  claim @heater.follows(old @heater, @pid.output, result.heater)
-
-  claim if (old self).is_on_trial() {
-    @cooler == old @cooler
-  } else {
-    @cooler.follows(old @cooler, @progress, (old @spikes).trusted(reading))
-  }
-
-  // The cooler is on whenever it's wanted, except where a shared circuit has no room for it.
-  claim if old @interlock is some(was) {
-    @interlock is some(interlock)
-      and interlock.follows(was, result.heater)
-      and result.cooler
-        == (@wants_cooler(reading) and was.has_room(result.heater, @heater.ticks_left))
-  } else {
-    @interlock is none and result.cooler == @wants_cooler(reading)
-  }
-
-  // The integral doesn't move toward a limit that the output is at, except that it's cleared as
-  // cooling ends.
-  claim if @pid.output == @pid.tuning.high { @pid.integral_term() <= (old @pid).integral_term() }
-  claim if @pid.output == @pid.tuning.low and not @ended_cooling(old self) {
-    @pid.integral_term() >= (old @pid).integral_term()
-  }
-
+  claim @follows_relays(old self, reading, result)
+  claim @has_kept_tuning(old self)
+  claim not @has_wound_up(old self)
   claim never allocates
   claim terminates
 
@@ -210,7 +161,7 @@ pub fn Controller.tick(edit self, reading: Celsius) -> Switches {
   var wants_cooler = false
   if edit @trial is some(trial) and trial.status == :running {
     step = trial.tick(reading, previous, @progress.recipe.melt)
-    @take_trial_step(step, trusted)
+    take_trial_step(edit @pid, step, trusted)
   } else {
     @tick_batch(reading, trusted)
     wants_cooler = @cooler.tick(@progress, reading, trusted, @pid.output == @pid.tuning.high)
@@ -230,12 +181,12 @@ fn Controller.stop(edit self) {
   @is_stopped = true
 }
 
-fn Controller.take_trial_step(edit self, step: Step, trusted: Celsius) {
-  @pid.tick_at(if step == :heat { @pid.tuning.high } else { @pid.tuning.low }, trusted)
+fn take_trial_step(edit pid: Pid, step: Step, trusted: Celsius) {
+  pid.tick_at(if step == :heat { pid.tuning.high } else { pid.tuning.low }, trusted)
   match step {
     :heat | :wait => {}
-    :adopt(gains) => @pid.set_gains(gains)
-    :give_up => @pid.take_over_at_low()
+    :adopt(gains) => pid.set_gains(gains)
+    :give_up => pid.take_over_at_low()
   }
 }
 
@@ -284,11 +235,22 @@ pub fn Controller.give_back(edit self) {
   @pid.give_back()
 }
 
+// The rest of this file says what the calls above have to do.
+
 internal spec fn Controller.is_on_trial(self) -> Bool {
   @trial is some(trial) and trial.status == :running
 }
 
-// Whether the trial and the PID controller are one of the trial's readings on from `before`.
+// It stops exactly when the watchdog says so, and no reading ends a stop.
+spec fn Controller.follows_watchdog(self, before: Controller, reading: Celsius) -> Bool {
+  target = @progress.recipe.aim(before.progress.stage)
+  was_automatic = before.pid.mode == :automatic
+
+  @watchdog.follows(before.watchdog, target, reading, was_automatic, @has_just_stopped(before))
+    and (@is_stopped or not before.is_stopped)
+}
+
+// A trial's readings are its own, so the batch waits while the trial chooses the output.
 spec fn Controller.follows_trial(self, before: Controller, reading: Celsius) -> Bool {
   was = before.trial else return false
   trial = @trial else return false
@@ -302,15 +264,67 @@ spec fn Controller.follows_trial(self, before: Controller, reading: Celsius) -> 
     trial.follows(was, reading, before.spikes.last?.reading, melt)
   }
 
-  has_moved_on and match trial.status {
+  has_waited = @progress == Progress(before.progress.recipe) and @cooler == before.cooler
+  has_moved_on and has_waited and match trial.status {
     :succeeded => @pid == ticked.with_gains(@pid.tuning.gains())
     :failed(_) => @pid.follows(before.pid.taken_over_at_low(), melt, trusted)
     :running | :not_asked => @pid == ticked
   }
 }
 
-spec fn Controller.wants_cooler(self, reading: Celsius) -> Bool {
-  @cooler.is_wanted(@progress, reading, @pid.output == @pid.tuning.high)
+// The stages count the reading as it came, and the PID controller is shielded from a wild one. A
+// stop abandons the batch, and takes the heater over.
+spec fn Controller.follows_batch(self, before: Controller, reading: Celsius) -> Bool {
+  has_moved_on = if @is_stopped {
+    @progress == Progress(before.progress.recipe)
+  } else {
+    @progress.follows(before.progress, reading)
+  }
+
+  trusted = before.spikes.trusted(reading)
+  taken = if @has_just_stopped(before) { before.pid.taken_over_at_low() } else { before.pid }
+  cleared = if @ended_cooling(before) { taken.without_integral() } else { taken }
+
+  has_moved_on
+    and @pid.follows(cleared, @progress.recipe.aim(@progress.stage), trusted)
+    and @cooler.follows(before.cooler, @progress, trusted)
+    and @trial == before.trial
+}
+
+// The heater gets the output. The cooler is on whenever it's wanted, except where a shared circuit
+// has no room for it.
+spec fn Controller.follows_relays(
+  self,
+  before: Controller,
+  reading: Celsius,
+  switches: Switches,
+) -> Bool {
+  is_wanted = @cooler.is_wanted(@progress, reading, @pid.output == @pid.tuning.high)
+
+  @heater.follows(before.heater, @pid.output, switches.heater)
+    and if before.interlock is some(was) {
+      @interlock is some(interlock)
+        and interlock.follows(was, switches.heater)
+        and switches.cooler == (is_wanted and was.has_room(switches.heater, @heater.ticks_left))
+    } else {
+      @interlock is none and switches.cooler == is_wanted
+    }
+}
+
+// The gains change only as a trial succeeds, and the rest of the tuning never does.
+spec fn Controller.has_kept_tuning(self, before: Controller) -> Bool {
+  @pid.tuning == before.pid.tuning.with_gains(@pid.tuning.gains())
+    and (@pid.tuning == before.pid.tuning
+      or (before.is_on_trial() and @trial_status() == :succeeded))
+}
+
+// Whether the integral moved toward a limit that the output is at, other than by being cleared as
+// cooling ended.
+spec fn Controller.has_wound_up(self, before: Controller) -> Bool {
+  change = @pid.integral_term() - before.pid.integral_term()
+
+  (@pid.output == @pid.tuning.high and change > 0)
+    or (@pid.output == @pid.tuning.low and change < 0 and not @ended_cooling(before))
 }
 
 spec fn Controller.ended_cooling(self, before: Controller) -> Bool {

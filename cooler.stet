@@ -24,7 +24,7 @@ pub type Cooler {
 
 pub fn Cooler.new(recipe: Recipe, stop_ticks: StopTicks) -> Cooler {
   claim result.patience_ticks == min(recipe.dwell_ticks, stop_ticks / 2)
-  claim result.ticks_below == 0 and not result.has_undershot
+  claim result.is_fresh()
 
   // The rest has to show in the readings before their fall stops the controller.
   Cooler { patience_ticks: min(recipe.dwell_ticks, stop_ticks / 2) }
@@ -64,6 +64,9 @@ pub fn Cooler.tick(
 // The rest of this file says what the calls above have to do. It shares no helper or constant with
 // them, so that one slip can't change both.
 
+// Whether it has seen nothing of an undershoot.
+pub spec fn Cooler.is_fresh(self) -> Bool { @ticks_below == 0 and not @has_undershot }
+
 // Whether this is one tick on from `before`.
 pub spec fn Cooler.follows(self, before: Cooler, progress: Progress, trusted: Celsius) -> Bool {
   recipe = progress.recipe
@@ -73,7 +76,7 @@ pub spec fn Cooler.follows(self, before: Cooler, progress: Progress, trusted: Ce
 
   @patience_ticks == before.patience_ticks
     and if progress.stage != :cooling {
-      @ticks_below == 0 and not @has_undershot
+      @is_fresh()
     } else if before.has_undershot {
       self == before
     } else {
