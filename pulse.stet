@@ -65,10 +65,7 @@ pub fn Pulse.tick(edit self, reading: Celsius) -> Phase {
   // Until the baseline is known, no reading counts as a rise.
   start = @baseline.tick(reading) else reading
   rise: Rise = i128(reading.units) - start.units
-
-  // It takes two readings in a row, so that one blip doesn't cut the pulse short.
-  is_clear = min(rise, @last_rise) >= clear_rise
-  @last_rise = rise
+  previous_rise = replace(edit @last_rise, rise)
   @readings += 1
   @total_rise += rise
 
@@ -77,7 +74,8 @@ pub fn Pulse.tick(edit self, reading: Celsius) -> Phase {
     return :measured(@gains(level) else return :watching)
   }
 
-  if is_clear {
+  // It takes two readings in a row, so that one blip doesn't cut the pulse short.
+  if rise >= clear_rise and previous_rise >= clear_rise {
     // The slower the vat, the longer that took, and the longer it has to be watched.
     @coast = Coast { window_ticks: @readings.ceil_div(2), level: rise }
     return :watching

@@ -78,7 +78,8 @@ fn fault(reading: Celsius, previous: Celsius?, melt: Celsius) -> TrialFailure? {
     return if i128(melt.units) - reading.units < headroom.units { :too_warm } else { none }
   }
 
-  if (i128(reading.units) - last.units).abs() > max_jump.units { :unsteady } else { none }
+  jump = i128(reading.units) - last.units
+  if -max_jump.units <= jump <= max_jump.units { none } else { :unsteady }
 }
 
 // Fails the trial for a reason from outside it. It does nothing if the trial is over.
