@@ -221,7 +221,7 @@ pub fn run_trial(
 
   // A success takes a rise of a degree, and leaves control automatic, with nothing in the integral.
   claim if succeeds and controller.trial_status() == :succeeded {
-    has_risen(events, result.readings)
+    is_any_reading_a_degree_up(events, result.readings)
       and controller.pid.mode == :automatic
       and controller.pid == controller.pid.without_integral()
   }
@@ -253,7 +253,7 @@ pub fn run_trial(
       and trial.pulse.baseline == baseline_so_far(events, done)
       and trial.pulse.last_rise
         == (if done < 3 { 0 } else { events[done - 1].reading.units - baseline_of(events).units })
-      and (not trial.pulse.has_risen() or has_risen(events, done))
+      and (not trial.pulse.has_risen() or is_any_reading_a_degree_up(events, done))
       and trial.has_other_heat == (tuning.low > 0)
 
     invariant if tuning.low > 0 and controller.trial is some(trial) {
@@ -277,11 +277,12 @@ pub fn run_trial(
 }
 
 // Whether a reading before `end` is a degree or more above the baseline.
-spec fn has_risen(events: [Event], end: Int) -> Bool {
+spec fn is_any_reading_a_degree_up(events: [Event], end: Int) -> Bool {
   3 <= end <= events.size and any at in 0..end { events[at].reading >= baseline_of(events) + 1 }
 }
 
-// Whether this reading and the one before it are both a degree or more above the baseline.
+// Whether this reading and the one before it are both a degree or more above the baseline. That's
+// what Pulse.has_risen waits for.
 spec fn is_clear_rise(events: [Event], at: Int) -> Bool {
   2 <= at < events.size
     and min(events[at - 1].reading, events[at].reading) >= baseline_of(events) + 1
@@ -293,6 +294,7 @@ spec fn baseline_of(events: [Event]) -> Celsius {
   middle(events[0].reading, events[1].reading, events[2].reading)
 }
 
+// What a pulse knows of its baseline after this many readings.
 spec fn baseline_so_far(events: [Event], done: Int) -> Baseline {
   require 0 <= done <= events.size
 
@@ -382,10 +384,13 @@ pub fn run_side_by_side(settings: Settings, circuit: SharedCircuit, events: [Eve
 
   var shared = start(settings, circuit), separate = start(settings, none)
   for event in events {
-    invariant are_in_step(shared, separate) and separate.interlock is none
+    invariant are_same_but_for_interlock(shared, separate) and separate.interlock is none
 
     (ours, theirs) = (apply(edit shared, event), apply(edit separate, event))
-    if not are_in_step(shared, separate) or ours.heater != theirs.heater { return false }
+    if not are_same_but_for_interlock(shared, separate) or ours.heater != theirs.heater {
+      return false
+    }
+
     if ours.cooler and not theirs.cooler { return false }
 
     // Alone, the cooler runs only while cooling, and rests only below the cooling temperature.
@@ -397,7 +402,8 @@ pub fn run_side_by_side(settings: Settings, circuit: SharedCircuit, events: [Eve
   true
 }
 
-fn are_in_step(one: Controller, other: Controller) -> Bool {
+// Whether everything is the same that doesn't come from sharing a circuit.
+fn are_same_but_for_interlock(one: Controller, other: Controller) -> Bool {
   one.progress == other.progress
     and one.pid == other.pid
     and one.heater == other.heater
@@ -426,7 +432,7 @@ pub fn run_past_wild_reading(controller: Controller, events: [Event], at: Int) -
   var misled = copy controller, twin = copy controller
   for done, event in events {
     // The two differ only in what they've counted, and in the last reading that they had.
-    invariant are_twins(misled, twin)
+    invariant have_same_heating_state(misled, twin)
 
     // The wild reading finds the one before it trusted, and leaves it so.
     invariant if done > 0 { misled.spikes.last?.reading == events[done - 1].reading }
@@ -436,7 +442,7 @@ pub fn run_past_wild_reading(controller: Controller, events: [Event], at: Int) -
     operate(edit twin, event.operator)
     readings = (event.reading, if done == at { neighbour } else { event.reading })
     (ours, theirs) = tick_both(edit misled, edit twin, readings)
-    if not are_at_same_point(misled, twin) { break }
+    if not have_same_stage_and_stop(misled, twin) { break }
     if misled.pid.output != twin.pid.output or ours.heater != theirs.heater { return false }
   }
 
@@ -449,20 +455,22 @@ fn tick_both(
   edit other: Controller,
   readings: (Celsius, Celsius),
 ) -> (Switches, Switches) {
-  proved require are_twins(one, other)
+  proved require have_same_heating_state(one, other)
   proved require one.spikes.trusted(readings.0) == other.spikes.trusted(readings.1)
 
   claim one.spikes == (old one.spikes).after(readings.0)
   claim other.spikes == (old other.spikes).after(readings.1)
-  claim if are_at_same_point(one, other) {
-    are_twins(one, other) and result.0.heater == result.1.heater
+  claim if have_same_stage_and_stop(one, other) {
+    have_same_heating_state(one, other) and result.0.heater == result.1.heater
   }
 
   (one.tick(readings.0), other.tick(readings.1))
 }
 
-spec fn are_twins(one: Controller, other: Controller) -> Bool {
-  are_at_same_point(one, other)
+// Whether the same trusted temperature would get the same heat from each. They may still differ in
+// their last readings, and in what they've counted toward a stage or a stop.
+spec fn have_same_heating_state(one: Controller, other: Controller) -> Bool {
+  have_same_stage_and_stop(one, other)
     and one.progress.recipe == other.progress.recipe
     and one.pid == other.pid
     and one.heater == other.heater
@@ -483,7 +491,7 @@ fn are_close(one: Celsius, other: Celsius) -> Bool {
   -2000 <= i128(one.units) - other.units <= 2000
 }
 
-fn are_at_same_point(one: Controller, other: Controller) -> Bool {
+fn have_same_stage_and_stop(one: Controller, other: Controller) -> Bool {
   one.progress.stage == other.progress.stage and one.is_stopped == other.is_stopped
 }
 
@@ -543,42 +551,59 @@ pub proof fn every_recipe_tempers(recipe: Recipe, reading: Celsius) {
   claim if recipe.is_on_target(:cooling, reading) { not recipe.is_too_cold(reading) }
 }
 
-// Runs a new controller through any readings, with any meddling by the operator. Returns how many
-// ticks had passed when melting last ended, when cooling did, and when it was last in a stop or a
-// trial. Each is 0 if that never happened.
-pub fn run_batch(edit controller: Controller, events: [Event]) -> (Int, Int, Int) {
+// How many ticks had passed when each of these last happened, or 0 if it never did.
+pub data BatchLog {
+  melted_at: Int,          // Melting ended.
+  cooled_at: Int,          // Cooling ended.
+  last_uncounted_at: Int,  // A stop or a trial kept a reading from counting toward a stage.
+}
+
+// Runs a new controller through any readings, with any meddling by the operator.
+pub fn run_batch(edit controller: Controller, events: [Event]) -> BatchLog {
   require controller.progress == Progress(controller.progress.recipe)
 
   spec recipe = old controller.progress.recipe
 
   // The cooler never runs on chocolate that hasn't been melted.
-  claim if controller.progress.stage != :melting { has_dwelt(recipe, :melting, events, result.0) }
+  claim if controller.progress.stage != :melting {
+    has_dwelt(recipe, :melting, events, result.melted_at)
+  }
 
   // Chocolate is never called ready unless it was melted, then cooled, and has just been held, each
   // for its full time.
   claim if controller.progress.is_ready() {
-    has_dwelt(recipe, :cooling, events, result.1)
+    has_dwelt(recipe, :cooling, events, result.cooled_at)
       and has_dwelt(recipe, :holding, events, events.size)
-      and result.0 + recipe.dwell_ticks <= result.1 <= events.size - recipe.dwell_ticks
+      and result.melted_at + recipe.dwell_ticks
+        <= result.cooled_at
+        <= events.size - recipe.dwell_ticks
   }
 
   // Nor if it has been overheated since it cooled.
-  claim if controller.progress.is_ready() { not has_spoiled(recipe, events, result.1, events.size) }
+  claim if controller.progress.is_ready() {
+    not has_spoiled(recipe, events, result.cooled_at, events.size)
+  }
 
   // Nor if it has been too cold for a whole dwell since it melted.
-  claim if controller.progress.is_ready() { not has_set(recipe, events, result.0, events.size) }
+  claim if controller.progress.is_ready() {
+    not has_set(recipe, events, result.melted_at, events.size)
+  }
 
   // Nothing from before a stop, or during one or a trial, counts toward melting.
-  claim if controller.progress.stage != :melting { result.2 + recipe.dwell_ticks <= result.0 }
+  claim if controller.progress.stage != :melting {
+    result.last_uncounted_at + recipe.dwell_ticks <= result.melted_at
+  }
 
   // And readings that keep to the recipe do make it ready, whatever the operator does, unless they
   // stop the controller or a trial takes them.
-  claim if is_by_the_book(recipe, events) and result.2 == 0 { controller.progress.is_ready() }
+  claim if is_by_the_book(recipe, events) and result.last_uncounted_at == 0 {
+    controller.progress.is_ready()
+  }
 
-  var melted_at = 0, cooled_at = 0, stopped_at = 0
+  var melted_at = 0, cooled_at = 0, last_uncounted_at = 0
   for done, event in events {
     invariant controller.progress.recipe == recipe
-    invariant if is_by_the_book(recipe, events) and stopped_at == 0 {
+    invariant if is_by_the_book(recipe, events) and last_uncounted_at == 0 {
       (stage, began) = scheduled_stage(recipe, done)
       controller.progress.stage == stage
         and controller.progress.ticks_on_target == min(done - began, recipe.dwell_ticks)
@@ -586,7 +611,7 @@ pub fn run_batch(edit controller: Controller, events: [Event]) -> (Int, Int, Int
 
     invariant controller.progress.ticks_on_target
       <= done - match controller.progress.stage {
-        :melting => stopped_at
+        :melting => last_uncounted_at
         :cooling => melted_at
         :holding => cooled_at
       }
@@ -598,7 +623,7 @@ pub fn run_batch(edit controller: Controller, events: [Event]) -> (Int, Int, Int
     // Each stage that's over had its full run.
     invariant if controller.progress.stage != :melting {
       has_dwelt(recipe, :melting, events, melted_at)
-        and stopped_at + recipe.dwell_ticks <= melted_at
+        and last_uncounted_at + recipe.dwell_ticks <= melted_at
         and not has_set(recipe, events, melted_at, done)
     }
 
@@ -625,14 +650,14 @@ pub fn run_batch(edit controller: Controller, events: [Event]) -> (Int, Int, Int
     was_on_trial = controller.trial_status() == :running
     _ = controller.tick(event.reading)
     if controller.is_stopped or was_on_trial {
-      stopped_at = done + 1
+      last_uncounted_at = done + 1
     } else if controller.progress.stage != before {
       if before == :melting { melted_at = done + 1 }
       if before == :cooling { cooled_at = done + 1 }
     }
   }
 
-  (melted_at, cooled_at, stopped_at)
+  BatchLog { melted_at, cooled_at, last_uncounted_at }
 }
 
 // Whether the readings give each stage its full run in turn, and then stay on target.
