@@ -1,4 +1,24 @@
 // Laws about several calls, each written as a function that makes them. Users can't import these.
+//
+// Here they are in order, with the rules that they keep. The numbers are those in NOTES.md.
+//
+//   Law                    Rules   What it shows
+//   run_relay_cycle        5       A relay's on-time matches the demand as its cycle starts.
+//   run_cycle              1, 5    So does a controller's heater, which keeps to the limits.
+//   hand_back              4       The output starts from the operator's, and doesn't jump.
+//   run_until_stopped      8       The first full run of stuck readings is what stops it.
+//   run_while_stopped      8       A stop lasts, with the cooler off and nothing ready.
+//   run_trial              10, 11  A trial keeps to its limits, and only a success changes gains.
+//   run_shared             12      On a shared circuit, the relays are always a pause apart.
+//   run_side_by_side               Sharing a circuit changes only when the cooler runs.
+//   run_past_wild_reading  13      A lone wild reading gives the same heat as a neighbour.
+//   run_stage              6       A stage ends at its first full run of readings, and no sooner.
+//   every_recipe_tempers           A recipe's targets are in order, and none loses the batch.
+//   run_batch              6, 9    Ready chocolate was melted, cooled and held, and hasn't set.
+//
+// The rules about a single call are claimed beside its code. Pid claims rule 1, Pid.tick and
+// Controller.tick claim rule 3, and `must not panic` in tempering.stet keeps rule 2. For rule 7,
+// Controller.tick claims that it ends and never allocates. That its work is bounded is only tested.
 
 must not panic
 
@@ -11,6 +31,25 @@ import ./relay { CycleTicks, Relay, is_within_a_tick }
 import ./stages { Progress, Recipe, Stage }
 import ./units { Celsius, Percent, Switches }
 import ./watchdog { StopTicks }
+
+// What may happen in a tick: perhaps the operator does something, and then a reading arrives.
+pub data Event { operator: Action, reading: Celsius }
+pub type Action = nothing | take_over(Percent) | give_back
+
+fn apply(edit controller: Controller, event: Event) -> Switches {
+  operate(edit controller, event.operator)
+  controller.tick(event.reading)
+}
+
+fn operate(edit controller: Controller, action: Action) {
+  match action {
+    :nothing => {}
+    :take_over(output) => controller.take_over(output) catch OutsideLimits(_) {}
+    :give_back => controller.give_back()
+  }
+}
+
+// ---- The heater's cycle ----
 
 // Runs one whole cycle, with a new demand on every tick, and counts the ticks that the relay is on.
 pub fn run_relay_cycle(edit relay: Relay, demands: [Percent]) -> Int {
@@ -34,10 +73,6 @@ pub fn run_relay_cycle(edit relay: Relay, demands: [Percent]) -> Int {
 
   on_ticks
 }
-
-// What may happen in a tick: perhaps the operator does something, and then a reading arrives.
-pub data Event { operator: Action, reading: Celsius }
-pub type Action = nothing | take_over(Percent) | give_back
 
 // Runs one whole cycle. Returns the demand at its start, and the ticks that the heater was on.
 pub fn run_cycle(edit controller: Controller, events: [Event]) -> (Percent, Int) {
@@ -68,18 +103,7 @@ pub fn run_cycle(edit controller: Controller, events: [Event]) -> (Percent, Int)
   (demand, on_ticks)
 }
 
-fn apply(edit controller: Controller, event: Event) -> Switches {
-  operate(edit controller, event.operator)
-  controller.tick(event.reading)
-}
-
-fn operate(edit controller: Controller, action: Action) {
-  match action {
-    :nothing => {}
-    :take_over(output) => controller.take_over(output) catch OutsideLimits(_) {}
-    :give_back => controller.give_back()
-  }
-}
+// ---- Handing back ----
 
 // The operator holds an output through any readings, and gives control back. Returns the outputs of
 // the next two ticks.
@@ -110,6 +134,8 @@ pub fn hand_back(
   _ = controller.tick(after.1)
   (first, controller.pid.output)
 }
+
+// ---- Stops ----
 
 // A reading, the one before it, and what the controller was doing as it arrived.
 pub data Arrival { reading: Celsius, previous: Celsius?, stage: Stage, mode: Mode }
@@ -188,6 +214,8 @@ pub fn run_while_stopped(edit controller: Controller, events: [Event]) -> Bool {
 
   has_carried_on
 }
+
+// ---- Trials ----
 
 // A trial's readings, those on which the output was above its lower limit, and any use of the
 // cooler.
@@ -306,6 +334,8 @@ spec fn baseline_so_far(events: [Event], done: Int) -> Baseline {
   }
 }
 
+// ---- A shared circuit ----
+
 // Everything else that a program can choose before the first reading.
 pub data Settings {
   recipe: Recipe,
@@ -414,6 +444,8 @@ fn are_same_but_for_interlock(one: Controller, other: Controller) -> Bool {
     and one.is_stopped == other.is_stopped
 }
 
+// ---- Wild readings ----
+
 // Runs a controller through events whose reading at `at` is wild, beside a twin that has one of its
 // neighbours there. Returns whether they always gave the same heat. The stages and the stop count
 // every reading, so the comparison ends if those part the two. A trial would just fail.
@@ -495,6 +527,8 @@ fn have_same_stage_and_stop(one: Controller, other: Controller) -> Bool {
   one.progress.stage == other.progress.stage and one.is_stopped == other.is_stopped
 }
 
+// ---- The stages ----
+
 // The kinds of run that can end a stage.
 type Run = on_target | too_warm | too_cold
 
@@ -540,6 +574,52 @@ pub fn run_stage(edit progress: Progress, readings: [Celsius]) -> Int? {
   none
 }
 
+// Whether the readings just before `end` make a full run, of a kind that ends this stage.
+spec fn has_run(recipe: Recipe, stage: Stage, run: Run, readings: [Celsius], end: Int) -> Bool {
+  needed = if run == :too_warm { recipe.spoil_ticks } else { recipe.dwell_ticks }
+  ends(stage, run)
+    and needed <= end <= readings.size
+    and every i in end - needed..end { belongs(recipe, stage, run, readings[i]) }
+}
+
+spec fn ends(stage: Stage, run: Run) -> Bool {
+  match run {
+    :on_target => stage != :holding
+    :too_warm => stage == :holding
+    :too_cold => stage != :melting
+  }
+}
+
+spec fn belongs(recipe: Recipe, stage: Stage, run: Run, reading: Celsius) -> Bool {
+  match run {
+    :on_target => recipe.is_on_target(stage, reading)
+    :too_warm => reading > recipe.spoils_above
+    :too_cold => recipe.is_too_cold(reading)
+  }
+}
+
+// Whether exactly this many readings in a row, just before `end`, belong to the run.
+spec fn is_latest_run(
+  recipe: Recipe,
+  stage: Stage,
+  run: Run,
+  readings: [Celsius],
+  end: Int,
+  length: Int,
+) -> Bool {
+  0 <= length <= end <= readings.size
+    and every i in end - length..end { belongs(recipe, stage, run, readings[i]) }
+    and (length == end or not belongs(recipe, stage, run, readings[end - length - 1]))
+}
+
+spec fn run_length(progress: Progress, run: Run) -> Int {
+  match run {
+    :on_target => progress.ticks_on_target
+    :too_warm => progress.ticks_too_warm
+    :too_cold => progress.ticks_too_cold
+  }
+}
+
 // No recipe can put the temperatures out of order, or call chocolate spoiled or set while it's on
 // target.
 pub proof fn every_recipe_tempers(recipe: Recipe, reading: Celsius) {
@@ -550,6 +630,8 @@ pub proof fn every_recipe_tempers(recipe: Recipe, reading: Celsius) {
 
   claim if recipe.is_on_target(:cooling, reading) { not recipe.is_too_cold(reading) }
 }
+
+// ---- A whole batch ----
 
 // How many ticks had passed when each of these last happened, or 0 if it never did.
 pub data BatchLog {
@@ -691,51 +773,5 @@ spec fn has_spoiled(recipe: Recipe, events: [Event], from: Int, to: Int) -> Bool
 spec fn has_set(recipe: Recipe, events: [Event], from: Int, to: Int) -> Bool {
   0 <= from and to <= events.size and any end in from + recipe.dwell_ticks..=to {
     every i in end - recipe.dwell_ticks..end { recipe.is_too_cold(events[i].reading) }
-  }
-}
-
-// Whether the readings just before `end` make a full run, of a kind that ends this stage.
-spec fn has_run(recipe: Recipe, stage: Stage, run: Run, readings: [Celsius], end: Int) -> Bool {
-  needed = if run == :too_warm { recipe.spoil_ticks } else { recipe.dwell_ticks }
-  ends(stage, run)
-    and needed <= end <= readings.size
-    and every i in end - needed..end { belongs(recipe, stage, run, readings[i]) }
-}
-
-spec fn ends(stage: Stage, run: Run) -> Bool {
-  match run {
-    :on_target => stage != :holding
-    :too_warm => stage == :holding
-    :too_cold => stage != :melting
-  }
-}
-
-spec fn belongs(recipe: Recipe, stage: Stage, run: Run, reading: Celsius) -> Bool {
-  match run {
-    :on_target => recipe.is_on_target(stage, reading)
-    :too_warm => reading > recipe.spoils_above
-    :too_cold => recipe.is_too_cold(reading)
-  }
-}
-
-// Whether exactly this many readings in a row, just before `end`, belong to the run.
-spec fn is_latest_run(
-  recipe: Recipe,
-  stage: Stage,
-  run: Run,
-  readings: [Celsius],
-  end: Int,
-  length: Int,
-) -> Bool {
-  0 <= length <= end <= readings.size
-    and every i in end - length..end { belongs(recipe, stage, run, readings[i]) }
-    and (length == end or not belongs(recipe, stage, run, readings[end - length - 1]))
-}
-
-spec fn run_length(progress: Progress, run: Run) -> Int {
-  match run {
-    :on_target => progress.ticks_on_target
-    :too_warm => progress.ticks_too_warm
-    :too_cold => progress.ticks_too_cold
   }
 }
