@@ -252,20 +252,30 @@ is broken.
   readings in a row that go the same way, or a wild first reading, which has nothing to be compared
   with. A `Pid` that's used alone takes every reading as true.
 
-**A working thermometer can lose a batch too.**
+**A working thermometer can lose a batch too.** The counts here are from the owner's own 1,000 vats,
+each after a trial. They're in the ranges under Which vats were tried, but no test repeats them.
 - It can stop the controller, by sitting just below the target. The default vat's doesn't if it's
   left alone, but it can after a hand-back, and so can other vats'. A larger `stop_ticks` makes that
   rarer.
+- It's stopped more often if it's coarse or the hold is long. That happened in 95 vats with readings
+  to 0.1 °C, and in 32 over nine hours.
+- With noise of up to 0.1 °C either way, 998 batches are good. With 0.3 °C, about 680 are.
+- With no trial, a slow thermometer can miss an overshoot. With a heater rise of 0.3 and a probe lag
+  of 90, the chocolate passes 34 °C while holding, and is later called ready.
 
 **So can some settings.**
+- With a lower limit of 0%, too short a heat limit can fail a trial as `stopped`, though the
+  thermometer works. In the default vat, a heat limit of 20 does that, and 21 succeeds.
 - On a shared circuit, the cooler can't run in a gap that's no longer than two pauses. So a lower
   limit or an operator's setting can keep a batch from ever cooling, as 10% does in the default vat
   with a pause of 5. A longer cycle leaves more room.
+- Leaving the cooler room isn't always enough. With a lower limit of 12% and a pause of 4, the
+  default vat is still cooling after a day.
 - With no trial, a vat other than the default one may make a good batch with no shared circuit, and
   never finish cooling with one.
 - A gentle ramp adds heat. Ramping down from full power at 1% a tick warms the simulated chocolate
   by about 2 °C, which can spoil a batch that's being held. At the default step it's about half a
-  degree.
+  degree. A very gentle ramp can overheat a melting batch, to 53.9 °C with a step of 0.1%.
 - Whatever the step, the controller takes a setting between the limits as the heat that the vat
   needs. So handing back at 99% warms held chocolate more than at 100%, to about 33.4 °C.
 
